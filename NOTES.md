@@ -1,0 +1,18 @@
+# Notes
+
+## Open questions about the spec
+- **Should an early thaw end the contest?** If October's first 20 mm melts for a week, the seven-day rule holds, so the peak is confirmed, even before the entry deadline. The spec says "exactly when", so there's no least depth or earliest date. The operator can avoid this by starting the readings once the snow has settled.
+- **Is bare ground 15% below a maximum of 0?** Here it isn't, since a day has to read below the maximum. Otherwise a week without snow would confirm a peak of 0.
+- **Does a day with no reading break the seven in a row?** Here it does, and the count starts again with the next reading.
+- **Which day is the peak if the maximum is read twice?** Here it's the first, since the second isn't a new high.
+- **May a guess be changed before the deadline?** Here it may, and it counts as submitted when it was changed.
+- **Does "no log" include the saved data?** Here it means what the server prints. The data folder has to hold the guesses to survive a restart. Only the server's account can read it, but it isn't encrypted.
+- **Who is a member?** The spec has no sign-up, and an open one would give a person many guesses. So the club lists its members and their tokens in a file.
+
+## Rules that must always hold
+1. Until the peak is confirmed, nobody learns my guess from a reply or the log, and no reply says how close any guess is.
+2. The peak is confirmed on the seventh day in a row that reads at least 15% below the season's maximum, never sooner or later. A new high starts the count again, and a confirmed peak is final.
+3. I hold at most one guess, and only I can change it. Nobody can enter or change one after the deadline, or once the guesses are revealed.
+4. The results show every guess. The closest depth wins, then the closest date, and then the earlier submission.
+5. A guess or a reading that the server has acknowledged is never lost, whatever restarts it.
+6. Only the operator can change the readings or the deadline.

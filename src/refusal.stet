@@ -1,0 +1,12 @@
+// Why a request is refused. A client is sent the case's name and its explanation. That's fixed
+// text, so a refusal can't quote anything.
+pub table Refusal | explanation: Str {
+  unknown         | "that isn't a command"
+  bad_depth       | "a depth is millimetres from 0 to 99999.9, with at most one decimal place"
+  bad_date        | "a date is written like 2027-03-28"
+  out_of_order    | "a reading has to be for a later day than the last one"
+  future          | "that day hasn't begun yet"
+  season_full     | "the season has no room for more readings"
+  unavailable     | "nothing was done, so try again later"
+  unsure          | "that may or may not have been saved, so check it later"
+}

@@ -1,0 +1,27 @@
+// Parses the lines that clients send.
+import time { Date }
+import ./contest { Action, Query }
+import ./refusal { Refusal }
+import ./snow { Depth, Millimetres, Reading }
+
+pub type Request = change(Action) | ask(Query)
+
+pub fn parse(line: [u8]) -> Request fails Refusal {
+  text = line.utf8() else fail Refusal.unknown
+  words = text.words().list()
+  verb = words.first() else fail Refusal.unknown
+  match (verb.lower_ascii()[..], words[1..]) {
+    ("readings", []) => :ask(:readings)
+    ("add", [depth, date]) => {
+      :change(:add_reading(Reading { depth: parse_depth(depth), date: parse_date(date) }))
+    }
+    else => fail Refusal.unknown
+  }
+}
+
+fn parse_depth(word: Str) -> Depth fails Refusal {
+  millimetres = Millimetres.read(word) else fail Refusal.bad_depth
+  Depth.of(millimetres) else fail Refusal.bad_depth
+}
+
+fn parse_date(word: Str) -> Date fails Refusal { Date.parse(word) else fail Refusal.bad_date }

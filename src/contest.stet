@@ -5,6 +5,7 @@ import time
 import server/state_machine
 import ./pillow { Pillow }
 import ./refusal { Refusal }
+import ./roster { Member }
 import ./snow { Reading }
 
 const greatest_utc_offset = 14h
@@ -14,7 +15,7 @@ pub shared port Engine = state_machine.Machine<Contest, Command, Query, Answer, 
 pub type Contest { pillow: Pillow }
 pub Contest is Bytes
 
-pub data Command { action: Action, received_at: Moment }
+pub data Command { sender: Member, action: Action, received_at: Moment }
 pub Command is Bytes
 
 pub type Action = add_reading(Reading)
@@ -24,6 +25,10 @@ pub type Answer = added(Reading) | readings(List<Reading>)
 pub fn Contest.new() -> Contest { Contest { pillow: Pillow.new() } }
 
 pub fn Contest.execute(edit self, command: Command) -> Answer fails Refusal {
+  // No player can change the readings.
+  claim if command.sender.role is :player { @pillow.readings == old @pillow.readings }
+
+  if command.sender.role is not :operator { fail Refusal.not_operator }
   match command.action {
     :add_reading(reading) => {
       if not has_begun_somewhere(reading.date, command.received_at) { fail Refusal.future }

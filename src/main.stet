@@ -1,4 +1,4 @@
-// snowpack --listen HOST:PORT [--data FOLDER]
+// snowpack --listen HOST:PORT --members FILE [--data FOLDER]
 //
 // Runs one season's contest to guess a snow pillow's peak. README.md lists the commands.
 import cli
@@ -12,6 +12,7 @@ import ./talk
 
 data Options is cli.Cli {
   listen: net.Address,  // where clients connect
+  members: cli.File,    // the club's list, with a name, a role and a token on each line
   data: cli.File?,      // the folder that holds the season (data by default)
 }
 
@@ -19,20 +20,22 @@ fn main() {
   system.private_file_modes()  // so that this machine's other users can't read what it saves
   options = cli.read<Options>("snowpack")
   folder: Path = options.data?.path() else "data"
+  members = options.members.path()
+  tokens = config.tokens_from_file(members)
   config.reserve_port(options.listen.host, options.listen.port)
-  with Engine = state_machine.new() {
+  with Engine = state_machine.new(), config.LiveTokens = config.LiveTokensState.new(tokens) {
     state_machine.run(
       Engine,
       folder,
       Contest.new,
       execute: (contest, command) => contest.execute(command),
       look_up: (contest, query) => contest.look_up(query),
-      serve: () => serve(options.listen),
+      serve: () => serve(options.listen, members),
     )
   }
 }
 
-fn serve(address: net.Address) {
+fn serve(address: net.Address, members: Path) {
   has_listened = listener.serve(
     address.host,
     address.port,
@@ -40,6 +43,7 @@ fn serve(address: net.Address) {
     port => Console.line("listening on {address.line_with_port(port)}"),
     connection => talk.handle_connection(edit connection),
     talk.send_goodbye,
+    background: () => config.reload_tokens(members, 5s),
   )
   if not has_listened { fail config.exit_error(1, "can't listen") }
 }

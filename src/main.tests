@@ -1,11 +1,51 @@
 // These tests run the real main on a simulated network, disk and clock. Each begins on 2027-03-01,
 // just after 09:00 UTC.
-import server/scenarios { checkpoint, power_loss, send_sigterm, start, write_bytes }
+import server/scenarios {
+  checkpoint, power_loss, send_sigterm, start, wait, write_bytes, write_file,
+}
 
 with scenarios
 
+const names = ["olga", "ann", "bo", "cy", "di"]
+const members = """
+  olga 1 token-that-is-for-olga
+  ann 0 token-that-is-for-ann
+  bo 0 token-that-is-for-bo
+  cy 0 token-that-is-for-cy
+  di 0 token-that-is-for-di
+
+  """
+
+// Starts the server, with each member signed in on a connection of that name.
 fn with_server(scene: fn()) {
-  scenarios.run(main, settings: ["--listen", "127.0.0.1:8090"], scene)
+  settings = ["--listen", "127.0.0.1:8090", "--members", "members.txt"]
+  scenarios.run(main, settings: settings, files: [("members.txt", members)], () => {
+    log_everyone_in()
+    scene()
+  })
+}
+
+fn log_everyone_in() {
+  for name in names { log_in(name, name) }
+}
+
+fn log_in(connection: Str, name: Str) {
+  connect(connection)
+  expect send(connection, "login token-that-is-for-{name}").starts_with("ok signed in as {name} ")
+}
+
+fn connect(connection: Str) {
+  expect receive(connection) == "Guess the peak snowpack! Begin with: login TOKEN"
+}
+
+fn restart() {
+  start([])
+  for name in names { scenarios.close(name) }
+  log_everyone_in()
+}
+
+fn receive(connection: Str) -> Text {
+  write_bytes(connection, "", 1s).bytes().utf8_lossy().trim_end()
 }
 
 // Sends a line on the named connection, which stays open, and returns what arrives.
@@ -18,10 +58,10 @@ test "readings are listed in order, and outlast a power failure and a restart" {
     expect send("olga", "readings") == "ok 0 readings"
     expect send("olga", "add 410 2027-02-01") == "ok added 410.0 mm on 2027-02-01"
     send_sigterm()
-    start([])
-    expect send("restarted", "add 415.5 2027-02-03") == "ok added 415.5 mm on 2027-02-03"
+    restart()
+    expect send("olga", "add 415.5 2027-02-03") == "ok added 415.5 mm on 2027-02-03"
     power_loss()
-    start([])
+    restart()
     expect send("ann", "readings") == """
         410.0 mm on 2027-02-01
         415.5 mm on 2027-02-03
@@ -41,12 +81,48 @@ test "a reading is refused unless its day is after the last one, and has begun" 
   })
 }
 
-test "a line that isn't a command, or is too long, closes the connection" {
+test "only the operator adds readings" {
   with_server(() => {
-    reply = write_bytes("stranger", "hello\nreadings\n", 1s)
-    expect reply.bytes() == "error unknown: that isn't a command\n"
+    expect send("ann", "add 410 2027-02-01").starts_with("error not_operator:")
+    expect send("ann", "readings") == "ok 0 readings"
+  })
+}
+
+test "a stranger is refused once, and the lines after that aren't run" {
+  with_server(() => {
+    (line, reason) = each(
+      ("hello", "unknown"),
+      ("readings", "signed_out"),
+      ("add 410 2027-02-01", "signed_out"),
+      ("login token-that-is-for-nobody", "bad_token"),
+    )
+    connect("stranger")
+    reply = write_bytes("stranger", "{line}\nlogin token-that-is-for-ann\n", 1s)
+    expect reply.bytes().starts_with("error {reason}:")
+    expect not reply.contains("signed in")
     expect reply.is_closed()
-    expect send("rambler", "x".repeat(1025)) == "bye: that line was too long"
+  })
+}
+
+test "a member can carry on after a typo or a blank line, until quitting" {
+  with_server(() => {
+    expect send("ann", "raedings").starts_with("error unknown:")
+    expect send("ann", "\r\nreadings\r") == "ok 0 readings"
+    expect send("ann", "help").contains("login TOKEN")
+    expect write_bytes("ann", "quit\n", 1s).is_closed()
+    expect send("bo", "x".repeat(1025)) == "bye: that line was too long"
+  })
+}
+
+test "a change to the club's list applies to connections that are already open" {
+  with_server(() => {
+    write_file("members.txt", "olga 0 token-that-is-for-olga\ned 0 token-that-is-for-ed\n")
+    wait(10s)
+    log_in("ed", "ed")
+    expect send("olga", "add 410 2027-02-01").starts_with("error not_operator:")
+    reply = write_bytes("ann", "readings\n", 1s)
+    expect reply.bytes().starts_with("error bad_token:")
+    expect reply.is_closed()
   })
 }
 

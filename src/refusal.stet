@@ -1,7 +1,10 @@
 // Why a request is refused. A client is sent the case's name and its explanation. That's fixed
 // text, so a refusal can't quote anything.
 pub table Refusal | explanation: Str {
-  unknown         | "that isn't a command"
+  unknown         | "that isn't a command, and `help` lists them"
+  signed_out      | "begin with: login TOKEN"
+  bad_token       | "that token isn't on the club's list"
+  not_operator    | "only the operator may do that"
   bad_depth       | "a depth is millimetres from 0 to 99999.9, with at most one decimal place"
   bad_date        | "a date is written like 2027-03-28"
   out_of_order    | "a reading has to be for a later day than the last one"

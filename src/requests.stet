@@ -4,13 +4,16 @@ import ./contest { Action, Query }
 import ./refusal { Refusal }
 import ./snow { Depth, Millimetres, Reading }
 
-pub type Request = change(Action) | ask(Query)
+pub type Request = login(token: Text) | help | quit | change(Action) | ask(Query)
 
 pub fn parse(line: [u8]) -> Request fails Refusal {
   text = line.utf8() else fail Refusal.unknown
   words = text.words().list()
   verb = words.first() else fail Refusal.unknown
   match (verb.lower_ascii()[..], words[1..]) {
+    ("login", [token]) => :login(token)
+    ("help", []) => :help
+    ("quit", []) => :quit
     ("readings", []) => :ask(:readings)
     ("add", [depth, date]) => {
       :change(:add_reading(Reading { depth: parse_depth(depth), date: parse_date(date) }))

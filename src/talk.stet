@@ -3,10 +3,11 @@ import error
 import net
 import server/listener
 import server/state_machine
-import ./contest { Answer, Command, Engine }
+import ./contest { Command, Engine }
 import ./refusal { Refusal }
 import ./replies
 import ./requests { Request }
+import ./roster { Member }
 
 const max_line_size = 1024
 
@@ -17,18 +18,21 @@ pub const options: listener.Options = listener.Options {
   files_per_connection: 0,
 }
 
+type Session { token: Text? = none, is_over: Bool = false }
+
 pub fn handle_connection(edit connection: listener.Connection) {
-  loop {
+  var session = Session {}
+  connection.send(replies.greeting)
+  while not session.is_over {
     connection.mark_idle()  // A shutdown doesn't wait for a connection that is between requests.
     line = connection.read_line(max_line_size)
-    reply = replies.to_answer(run(requests.parse(line))) catch e {
+    if line.trim().is_empty() { continue }
+    reply = session.respond(connection.socket, requests.parse(line)) catch e {
       match e {
-        // The client may be speaking another protocol, so its later lines mustn't run as commands.
-        Refusal(:unknown) => return connection.send(replies.to_refusal(:unknown))
-        Refusal(refusal) => replies.to_refusal(refusal)
+        Refusal(refusal) => session.refuse(refusal)
         error.Error(failure) => {
           Log.line("can't use the contest's data: {failure}")
-          replies.to_refusal(if failure.had_no_effect() { :unavailable } else { :unsure })
+          session.refuse(if failure.had_no_effect() { :unavailable } else { :unsure })
         }
       }
     }
@@ -37,11 +41,39 @@ pub fn handle_connection(edit connection: listener.Connection) {
   }
 }
 
-fn run(request: Request) -> Answer {
+fn Session.respond(edit self, socket: net.Conn, request: Request) -> Text {
   match request {
-    :change(action) => state_machine.execute(Engine, Command { action, received_at: Clock.now() })
-    :ask(query) => state_machine.look_up(Engine, query)
+    :login(token) => {
+      @token = none
+      member = roster.identify(socket, token)
+      @token = token
+      replies.welcome(member)
+    }
+    :help => replies.help
+    :quit => {
+      @is_over = true
+      "ok goodbye\n"
+    }
+    :change(action) => {
+      command = Command { sender: @member(socket), action, received_at: Clock.now() }
+      replies.to_answer(state_machine.execute(Engine, command))
+    }
+    :ask(query) => {
+      _ = @member(socket)
+      replies.to_answer(state_machine.look_up(Engine, query))
+    }
   }
+}
+
+fn Session.member(self, socket: net.Conn) -> Member fails Refusal {
+  roster.identify(socket, @token else fail Refusal.signed_out)
+}
+
+// A member may make a typo and carry on. A stranger may be guessing tokens or speaking another
+// protocol, so gets no second try.
+fn Session.refuse(edit self, refusal: Refusal) -> Text {
+  if @token is none or refusal is :bad_token { @is_over = true }
+  replies.to_refusal(refusal)
 }
 
 // The listener calls this whenever a connection ends, unless handle_connection returned normally.

@@ -3,7 +3,7 @@
 import bytes { Bytes }
 import time
 import server/state_machine
-import ./pillow { Pillow }
+import ./pillow { Pillow, Progress }
 import ./refusal { Refusal }
 import ./roster { Member }
 import ./snow { Reading }
@@ -19,8 +19,9 @@ pub data Command { sender: Member, action: Action, received_at: Moment }
 pub Command is Bytes
 
 pub type Action = add_reading(Reading)
-pub type Query = readings
-pub type Answer = added(Reading) | readings(List<Reading>)
+pub type Query = status | readings
+pub type Answer = added(Reading, Progress) | status(Status) | readings(List<Reading>)
+pub data Status { latest: Reading?, progress: Progress? }
 
 pub fn Contest.new() -> Contest { Contest { pillow: Pillow.new() } }
 
@@ -33,13 +34,14 @@ pub fn Contest.execute(edit self, command: Command) -> Answer fails Refusal {
     :add_reading(reading) => {
       if not has_begun_somewhere(reading.date, command.received_at) { fail Refusal.future }
       @pillow.add(reading)
-      :added(reading)
+      :added(reading, @pillow.progress() else panic("there's a reading now"))
     }
   }
 }
 
 pub fn Contest.look_up(self, query: Query) -> Answer {
   match query {
+    :status => :status(Status { latest: @pillow.readings.last(), progress: @pillow.progress() })
     :readings => :readings(@pillow.readings)
   }
 }

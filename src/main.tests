@@ -56,10 +56,12 @@ fn send(connection: Str, line: Str) -> Text {
 test "readings are listed in order, and outlast a power failure and a restart" {
   with_server(() => {
     expect send("olga", "readings") == "ok 0 readings"
-    expect send("olga", "add 410 2027-02-01") == "ok added 410.0 mm on 2027-02-01"
+    expect send("olga", "add 410 2027-02-01")
+      == "ok added 410.0 mm on 2027-02-01; the high is 410.0 mm on 2027-02-01, with 0 of 7 low days"
     send_sigterm()
     restart()
-    expect send("olga", "add 415.5 2027-02-03") == "ok added 415.5 mm on 2027-02-03"
+    expect send("olga", "add 415.5 2027-02-03")
+      == "ok added 415.5 mm on 2027-02-03; the high is 415.5 mm on 2027-02-03, with 0 of 7 low days"
     power_loss()
     restart()
     expect send("ann", "readings") == """
@@ -78,6 +80,31 @@ test "a reading is refused unless its day is after the last one, and has begun" 
     expect send("olga", "add 411 2027-03-02").starts_with("error future:")
     scenarios.move_clock(1h)  // It's now the 2nd in Kiribati.
     expect send("olga", "add 411 2027-03-02").starts_with("ok")
+  })
+}
+
+// Adds a peak of 800 mm on 2027-02-10, and then that many low days.
+fn add_peak_and_melt(days: Int) {
+  expect send("olga", "add 800 2027-02-10").starts_with("ok")
+  for day in 11..11 + days {
+    expect send("olga", "add 680 2027-02-{day}").starts_with("ok")
+  }
+}
+
+test "the count of low days carries on after a restart, and the seventh confirms the peak" {
+  with_server(() => {
+    expect send("ann", "status") == "ok there are no readings yet"
+    add_peak_and_melt(6)
+    power_loss()
+    restart()
+    expect send("ann", "status") == """
+        the latest reading is 680.0 mm on 2027-02-16
+      ok the high is 800.0 mm on 2027-02-10, with 6 of 7 low days
+      """
+    expect send("olga", "add 680 2027-02-17")
+      == "ok added 680.0 mm on 2027-02-17; the peak is confirmed at 800.0 mm on 2027-02-10"
+    restart()
+    expect send("olga", "add 900 2027-02-18").starts_with("error finished:")
   })
 }
 

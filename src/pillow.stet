@@ -1,22 +1,115 @@
-// The season's readings of one snow pillow.
+// The season's readings of one snow pillow, and the seven-day rule that confirms its peak.
 import bytes { Bytes }
+import time
 import ./refusal { Refusal }
-import ./snow { Reading }
+import ./snow { Depth, Reading }
 
+pub const days_to_confirm = 7
+const percent_drop = 15
 const max_readings = 10_000  // This is 27 years of them.
 
 pub type Pillow { pub readonly readings: List<Reading> = [] }
   // The readings are in order of date, and no day has two.
   claim every i in 1..@readings.size { @readings[i - 1].date < @readings[i].date }
 
+  // The first time that the rule holds is final.
+  claim every method {
+    if rule_holds(old @readings) { @readings == old @readings }
+  }
+
 pub Pillow is Bytes
+
+// The highest reading so far, and how many days in a row, up to the latest, have read well below
+// it.
+pub data Progress { high: Reading, low_days: Size }
+
+// Evidence that the peak is confirmed, which only this module can give.
+pub check Confirmed { pub peak: Reading }
+
+// The rule in the spec's words, for claims: the last seven readings are of seven days in a row, and
+// each is at least 15% below the season's maximum.
+pub spec fn rule_holds(readings: [Reading]) -> Bool {
+  count = readings.size
+  count >= 7 and any top in 0..count {
+    is_first_maximum(readings, top) and every i in count - 7..count {
+      fall = readings[top].depth.units - readings[i].depth.units
+      fall > 0
+        and 100 * fall >= 15 * readings[top].depth.units
+        and readings[count - 1].date.day_number() - readings[i].date.day_number() == count - 1 - i
+    }
+  }
+}
+
+pub spec fn is_first_maximum(readings: [Reading], top: Int) -> Bool {
+  0 <= top < readings.size
+    and every i in 0..top { readings[i].depth < readings[top].depth }
+    and every i in top..readings.size { readings[i].depth <= readings[top].depth }
+}
 
 pub fn Pillow.new() -> Pillow { Pillow {} }
 
 pub fn Pillow.add(edit self, reading: Reading) fails Refusal {
   claim @readings == if succeeds { old @readings + [reading] } else { old @readings }
+  spec before = old @readings
+  claim succeeds
+    == (not rule_holds(before)
+      and before.size < 10_000
+      and (before.is_empty() or before[before.size - 1].date < reading.date))
 
+  if @confirmed() is not none { fail Refusal.finished }
   if @readings.last() is some(last) and reading.date <= last.date { fail Refusal.out_of_order }
   if @readings.size >= max_readings { fail Refusal.season_full }
   @readings.push(reading)
+}
+
+pub fn Pillow.confirmed(self) -> Confirmed? {
+  claim (result is not none) == rule_holds(@readings)
+  claim if result is some(confirmed) {
+    any top in 0..@readings.size {
+      is_first_maximum(@readings, top) and confirmed.peak == @readings[top]
+    }
+  }
+
+  // Nobody loses to a snowpack that's still growing: each of the last seven days read lower.
+  claim if result is some(confirmed) {
+    every reading in @readings[@readings.size - 7..] { reading.depth < confirmed.peak.depth }
+  }
+
+  progress = try @progress()
+  if progress.low_days >= days_to_confirm { Confirmed { peak: progress.high } } else { none }
+}
+
+// Returns none until there's a reading.
+pub fn Pillow.progress(self) -> Progress? {
+  high = @readings[try find_high(@readings)]
+  Progress { high, low_days: count_low_days(@readings, high.depth) }
+}
+
+// If the maximum was read twice, this finds the first, since the second wasn't a new high.
+fn find_high(readings: [Reading]) -> Size? {
+  claim (result is none) == readings.is_empty()
+  claim if result is some(top) { is_first_maximum(readings, top) }
+
+  readings.find_max_by(reading => reading.depth.units)
+}
+
+// Counts back from the latest reading, as far as one that isn't low or a day that was missed.
+fn count_low_days(readings: [Reading], high: Depth) -> Size {
+  latest = readings.last() else return 0
+  var days: Size = 0
+  while days < readings.size {
+    reading = readings[readings.size - 1 - days]
+    if time.days_between(reading.date, latest.date) != days or not is_low(reading.depth, high) {
+      break
+    }
+
+    days += 1
+  }
+
+  days
+}
+
+// The first test matters when the high is 0, since bare ground isn't a fall from bare ground.
+fn is_low(depth: Depth, high: Depth) -> Bool {
+  depth < high and depth.units * 100 <= high.units * (100 - percent_drop)
 }

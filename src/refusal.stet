@@ -10,6 +10,7 @@ pub table Refusal | explanation: Str {
   out_of_order    | "a reading has to be for a later day than the last one"
   future          | "that day hasn't begun yet"
   season_full     | "the season has no room for more readings"
+  finished        | "the peak is confirmed, so the contest is over"
   unavailable     | "nothing was done, so try again later"
   unsure          | "that may or may not have been saved, so check it later"
 }

@@ -1,6 +1,7 @@
 // Words what clients are sent. A reply ends with a line that begins with "ok" or "error", and any
 // lines before that are indented.
-import ./contest { Answer }
+import ./contest { Answer, Status }
+import ./pillow { Progress, days_to_confirm }
 import ./refusal { Refusal }
 import ./roster { Member }
 import ./snow { Reading }
@@ -9,6 +10,7 @@ pub const greeting = "Guess the peak snowpack! Begin with: login TOKEN\n"
 
 pub const help = """
     login TOKEN       sign in with the token that the club gave you
+    status            show how the season stands
     readings          list the season's readings
     quit              hang up
     add DEPTH DATE    operator: add a day's reading
@@ -24,7 +26,8 @@ pub fn to_refusal(refusal: Refusal) -> Text { "error {refusal.name}: {refusal.ex
 
 pub fn to_answer(answer: Answer) -> Text {
   match answer {
-    :added(reading) => "ok added {describe(reading)}\n"
+    :added(reading, progress) => "ok added {describe(reading)}; {describe_progress(progress)}\n"
+    :status(status) => describe_status(status)
     :readings(readings) => {
       listing(readings.map(describe), readings.size.with_noun("reading", "readings"))
     }
@@ -32,6 +35,18 @@ pub fn to_answer(answer: Answer) -> Text {
 }
 
 fn describe(reading: Reading) -> Text { "{reading.depth} mm on {reading.date}" }
+
+fn describe_progress(progress: Progress) -> Text {
+  high = describe(progress.high)
+  if progress.low_days >= days_to_confirm { return "the peak is confirmed at {high}" }
+  "the high is {high}, with {progress.low_days} of {days_to_confirm} low days"
+}
+
+fn describe_status(status: Status) -> Text {
+  var lines = List<Text>()
+  if status.latest is some(latest) { lines.push("the latest reading is {describe(latest)}") }
+  listing(lines, status.progress.map(describe_progress) else "there are no readings yet")
+}
 
 fn listing(lines: [Text], summary: Str) -> Text {
   lines.map(line => "  {line}\n").join("") + "ok {summary}\n"

@@ -14,6 +14,7 @@ pub fn parse(line: [u8]) -> Request fails Refusal {
     ("login", [token]) => :login(token)
     ("help", []) => :help
     ("quit", []) => :quit
+    ("status", []) => :ask(:status)
     ("readings", []) => :ask(:readings)
     ("add", [depth, date]) => {
       :change(:add_reading(Reading { depth: parse_depth(depth), date: parse_date(date) }))

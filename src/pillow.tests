@@ -1,0 +1,88 @@
+import time { Date }
+import ./snow { Millimetres }
+
+fn reading_of(day: Int, tenths: Int) -> Reading {
+  date = Date.from_day_number(time.DayNumber.of(20_000 + day) else panic("that's no day"))
+  Reading { date, depth: Depth.of(Millimetres.units(tenths)) else panic("that's no depth") }
+}
+
+// Takes one reading a day, in tenths of a millimetre.
+fn pillow_of(depths: [Int]) -> Pillow {
+  var pillow = Pillow.new()
+  for day, tenths in depths { pillow.add(reading_of(day, tenths)) }
+  pillow
+}
+
+fn low_days(depths: [Int]) -> Size? { pillow_of(depths).progress()?.low_days }
+
+test "the seventh low day confirms the peak, and ends the readings" {
+  var pillow = pillow_of([900, 1000, 850, 850, 850, 850, 850, 850])
+  expect pillow.confirmed() is none
+  pillow.add(reading_of(8, 850))
+  expect pillow.confirmed()?.peak == reading_of(1, 1000)
+  expect pillow.add(reading_of(9, 2000)) fails :finished
+}
+
+test "15% is judged exactly, with no rounding" {
+  expect low_days([1000, 850]) == 1
+  expect low_days([1000, 851]) == 0
+  expect low_days([1001, 850]) == 1  // The line is at 850.85.
+  expect low_days([1001, 851]) == 0
+  expect low_days([1, 0]) == 1
+}
+
+test "a new high, an equal one or a partial recovery cancels the count" {
+  expect low_days([1000, 800, 800, 800, 800, 800, 800, each(1001, 1000, 851)]) == 0
+  expect low_days([1000, 800, 800, 1200, 1020]) == 1
+}
+
+test "a missed day starts the count again" {
+  var pillow = pillow_of([1000, 800, 800, 800, 800, 800, 800])
+  pillow.add(reading_of(8, 800))
+  expect pillow.progress()?.low_days == 1
+}
+
+expect low_days([]) is none
+expect low_days([0, 0, 0, 0, 0, 0, 0, 0, 0]) == 0
+expect pillow_of([1000, 900, 1000]).progress()?.high == reading_of(0, 1000)
+
+test "a season has room for 10,000 readings" {
+  var pillow = Pillow { readings: List.filled_by(9_999, day => reading_of(day, 5)) }
+  pillow.add(reading_of(9_999, 5))
+  expect pillow.add(reading_of(10_000, 5)) fails :season_full
+}
+
+type Spell = Int where 1 <= it <= 7
+type Weather = snow | hold | near_miss | melt(days: Spell) | no_reading
+
+test "the pillow agrees with a tally that's kept day by day" (season: List<Weather>) {
+  var pillow = Pillow.new(), day = 0, high = 0, high_day = 0, tally = 0
+  for weather in season {
+    depths: List<Int> = match weather {
+      :snow => [high + 37]
+      :hold => [high]
+      :near_miss => [high * 85 / 100 + 1]
+      :melt(days) => List.filled(days, high * 85 / 100)
+      :no_reading => []
+    }
+
+    if depths.is_empty() {
+      day += 1
+      tally = 0
+    }
+
+    for depth in depths {
+      pillow.add(reading_of(day, depth))
+      if depth > high {
+        high = depth
+        high_day = day
+      }
+
+      tally = if weather is :melt(_) and high > 0 { tally + 1 } else { 0 }
+      day += 1
+      expect pillow.progress()?.low_days == tally
+      expect pillow.confirmed()?.peak == if tally == 7 { reading_of(high_day, high) } else { none }
+      if tally == 7 { return }
+    }
+  }
+}

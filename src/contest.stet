@@ -18,9 +18,15 @@ pub Contest is Bytes
 pub data Command { sender: Member, action: Action, received_at: Moment }
 pub Command is Bytes
 
-pub type Action = add_reading(Reading)
+pub type Action = add_reading(Reading) | retract_reading(time.Date)
 pub type Query = status | readings
-pub type Answer = added(Reading, Progress) | status(Status) | readings(List<Reading>)
+
+pub type Answer =
+  | added(Reading, Progress)
+  | retracted(Reading)
+  | status(Status)
+  | readings(List<Reading>)
+
 pub data Status { latest: Reading?, progress: Progress? }
 
 pub fn Contest.new() -> Contest { Contest { pillow: Pillow.new() } }
@@ -36,6 +42,7 @@ pub fn Contest.execute(edit self, command: Command) -> Answer fails Refusal {
       @pillow.add(reading)
       :added(reading, @pillow.progress() else panic("there's a reading now"))
     }
+    :retract_reading(date) => :retracted(@pillow.retract(date))
   }
 }
 

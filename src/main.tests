@@ -108,6 +108,19 @@ test "the count of low days carries on after a restart, and the seventh confirms
   })
 }
 
+test "the operator can mend a typo, but not once the peak is confirmed" {
+  with_server(() => {
+    expect send("olga", "retract 2027-02-17").starts_with("error not_latest:")
+    add_peak_and_melt(6)
+    expect send("olga", "add 6800 2027-02-17").starts_with("ok")
+    expect send("ann", "retract 2027-02-17").starts_with("error not_operator:")
+    expect send("olga", "retract 2027-02-17") == "ok retracted 6800.0 mm on 2027-02-17"
+    expect send("olga", "retract 2027-02-17").starts_with("error not_latest:")
+    expect send("olga", "add 680 2027-02-17").ends_with("confirmed at 800.0 mm on 2027-02-10")
+    expect send("olga", "retract 2027-02-17").starts_with("error finished:")
+  })
+}
+
 test "only the operator adds readings" {
   with_server(() => {
     expect send("ann", "add 410 2027-02-01").starts_with("error not_operator:")

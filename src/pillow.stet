@@ -62,6 +62,20 @@ pub fn Pillow.add(edit self, reading: Reading) fails Refusal {
   @readings.push(reading)
 }
 
+// Takes back the latest reading, so that a typo needn't stand as the season's maximum. The caller
+// names its day, so that asking twice doesn't take back two.
+pub fn Pillow.retract(edit self, date: time.Date) -> Reading fails Refusal {
+  claim if succeeds {
+    old @readings == @readings + [result] and result.date == date
+  }
+
+  claim if fails { @readings == old @readings }
+
+  if @confirmed() is not none { fail Refusal.finished }
+  if @readings.last()?.date != date { fail Refusal.not_latest }
+  @readings.pop() else panic("there's a latest reading")
+}
+
 pub fn Pillow.confirmed(self) -> Confirmed? {
   claim (result is not none) == rule_holds(@readings)
   claim if result is some(confirmed) {

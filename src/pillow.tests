@@ -42,6 +42,13 @@ test "a missed day starts the count again" {
   expect pillow.progress()?.low_days == 1
 }
 
+test "retracting a false high brings the count back" {
+  var pillow = pillow_of([1000, 800, 800, 8000])
+  expect pillow.retract(reading_of(2, 800).date) fails :not_latest
+  expect pillow.retract(reading_of(3, 8000).date) == reading_of(3, 8000)
+  expect pillow.progress() == Progress { high: reading_of(0, 1000), low_days: 2 }
+}
+
 expect low_days([]) is none
 expect low_days([0, 0, 0, 0, 0, 0, 0, 0, 0]) == 0
 expect pillow_of([1000, 900, 1000]).progress()?.high == reading_of(0, 1000)

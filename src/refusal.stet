@@ -8,6 +8,7 @@ pub table Refusal | explanation: Str {
   bad_depth       | "a depth is millimetres from 0 to 99999.9, with at most one decimal place"
   bad_date        | "a date is written like 2027-03-28"
   out_of_order    | "a reading has to be for a later day than the last one"
+  not_latest      | "only the latest reading can be retracted"
   future          | "that day hasn't begun yet"
   season_full     | "the season has no room for more readings"
   finished        | "the peak is confirmed, so the contest is over"

@@ -14,6 +14,7 @@ pub const help = """
     readings          list the season's readings
     quit              hang up
     add DEPTH DATE    operator: add a day's reading
+    retract DATE      operator: take back the latest reading
   ok depths are in mm, like 812.3, and dates are like 2027-03-28
 
   """
@@ -27,6 +28,7 @@ pub fn to_refusal(refusal: Refusal) -> Text { "error {refusal.name}: {refusal.ex
 pub fn to_answer(answer: Answer) -> Text {
   match answer {
     :added(reading, progress) => "ok added {describe(reading)}; {describe_progress(progress)}\n"
+    :retracted(reading) => "ok retracted {describe(reading)}\n"
     :status(status) => describe_status(status)
     :readings(readings) => {
       listing(readings.map(describe), readings.size.with_noun("reading", "readings"))

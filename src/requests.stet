@@ -19,6 +19,7 @@ pub fn parse(line: [u8]) -> Request fails Refusal {
     ("add", [depth, date]) => {
       :change(:add_reading(Reading { depth: parse_depth(depth), date: parse_date(date) }))
     }
+    ("retract", [date]) => :change(:retract_reading(parse_date(date)))
     else => fail Refusal.unknown
   }
 }

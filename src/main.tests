@@ -93,11 +93,12 @@ fn add_peak_and_melt(days: Int) {
 
 test "the count of low days carries on after a restart, and the seventh confirms the peak" {
   with_server(() => {
-    expect send("ann", "status") == "ok there are no readings yet"
+    expect send("ann", "status") == "  entries haven't opened yet\nok there are no readings yet"
     add_peak_and_melt(6)
     power_loss()
     restart()
     expect send("ann", "status") == """
+        entries haven't opened yet
         the latest reading is 680.0 mm on 2027-02-16
       ok the high is 800.0 mm on 2027-02-10, with 6 of 7 low days
       """
@@ -118,6 +119,22 @@ test "the operator can mend a typo, but not once the peak is confirmed" {
     expect send("olga", "retract 2027-02-17").starts_with("error not_latest:")
     expect send("olga", "add 680 2027-02-17").ends_with("confirmed at 800.0 mm on 2027-02-10")
     expect send("olga", "retract 2027-02-17").starts_with("error finished:")
+  })
+}
+
+test "the operator can move the deadline until it passes" {
+  with_server(() => {
+    expect send("ann", "deadline 2027-04-01T00:00:00Z").starts_with("error not_operator:")
+    expect send("olga", "deadline 2027-04-01").starts_with("error bad_time:")
+    expect send("olga", "deadline 2026-04-01T00:00:00Z").starts_with("error past:")
+    expect send("olga", "deadline 2072-03-02T00:00:00Z").starts_with("ok")
+    expect send("olga", "deadline 2027-03-02T00:00:00-07:00")
+      == "ok entries close at 2027-03-02T07:00:00Z"
+    restart()
+    expect send("ann", "status").contains("entries close at 2027-03-02T07:00:00Z")
+    scenarios.move_clock(22h)
+    expect send("ann", "status").contains("entries have closed")
+    expect send("olga", "deadline 2027-04-01T00:00:00Z").starts_with("error closed:")
   })
 }
 

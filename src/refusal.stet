@@ -7,6 +7,9 @@ pub table Refusal | explanation: Str {
   not_operator    | "only the operator may do that"
   bad_depth       | "a depth is millimetres from 0 to 99999.9, with at most one decimal place"
   bad_date        | "a date is written like 2027-03-28"
+  bad_time        | "a time is written like 2027-02-01T00:00:00-07:00"
+  past            | "a deadline has to be in the future"
+  closed          | "the entry deadline has passed"
   out_of_order    | "a reading has to be for a later day than the last one"
   not_latest      | "only the latest reading can be retracted"
   future          | "that day hasn't begun yet"

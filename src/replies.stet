@@ -1,6 +1,8 @@
 // Words what clients are sent. A reply ends with a line that begins with "ok" or "error", and any
 // lines before that are indented.
+import time
 import ./contest { Answer, Status }
+import ./entry_period { Phase }
 import ./pillow { Progress, days_to_confirm }
 import ./refusal { Refusal }
 import ./roster { Member }
@@ -13,6 +15,7 @@ pub const help = """
     status            show how the season stands
     readings          list the season's readings
     quit              hang up
+    deadline TIME     operator: take guesses until a time like 2027-02-01T00:00:00-07:00
     add DEPTH DATE    operator: add a day's reading
     retract DATE      operator: take back the latest reading
   ok depths are in mm, like 812.3, and dates are like 2027-03-28
@@ -27,6 +30,7 @@ pub fn to_refusal(refusal: Refusal) -> Text { "error {refusal.name}: {refusal.ex
 
 pub fn to_answer(answer: Answer) -> Text {
   match answer {
+    :deadline_set(deadline) => "ok {describe_entries(:open(deadline))}\n"
     :added(reading, progress) => "ok added {describe(reading)}; {describe_progress(progress)}\n"
     :retracted(reading) => "ok retracted {describe(reading)}\n"
     :status(status) => describe_status(status)
@@ -44,8 +48,16 @@ fn describe_progress(progress: Progress) -> Text {
   "the high is {high}, with {progress.low_days} of {days_to_confirm} low days"
 }
 
+fn describe_entries(phase: Phase) -> Text {
+  match phase {
+    :not_open => "entries haven't opened yet"
+    :open(deadline) => "entries close at {time.Timestamp.of(deadline)}"
+    :closed => "entries have closed"
+  }
+}
+
 fn describe_status(status: Status) -> Text {
-  var lines = List<Text>()
+  var lines: List<Text> = [describe_entries(status.entries)]
   if status.latest is some(latest) { lines.push("the latest reading is {describe(latest)}") }
   listing(lines, status.progress.map(describe_progress) else "there are no readings yet")
 }

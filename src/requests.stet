@@ -1,10 +1,10 @@
 // Parses the lines that clients send.
 import time { Date }
-import ./contest { Action, Query }
+import ./contest { Action, Topic }
 import ./refusal { Refusal }
 import ./snow { Depth, Millimetres, Reading }
 
-pub type Request = login(token: Text) | help | quit | change(Action) | ask(Query)
+pub type Request = login(token: Text) | help | quit | change(Action) | ask(Topic)
 
 pub fn parse(line: [u8]) -> Request fails Refusal {
   text = line.utf8() else fail Refusal.unknown
@@ -16,6 +16,7 @@ pub fn parse(line: [u8]) -> Request fails Refusal {
     ("quit", []) => :quit
     ("status", []) => :ask(:status)
     ("readings", []) => :ask(:readings)
+    ("deadline", [moment]) => :change(:set_deadline(time.parse(moment) else fail Refusal.bad_time))
     ("add", [depth, date]) => {
       :change(:add_reading(Reading { depth: parse_depth(depth), date: parse_date(date) }))
     }

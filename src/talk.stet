@@ -3,7 +3,7 @@ import error
 import net
 import server/listener
 import server/state_machine
-import ./contest { Command, Engine }
+import ./contest { Command, Engine, Query }
 import ./refusal { Refusal }
 import ./replies
 import ./requests { Request }
@@ -58,9 +58,9 @@ fn Session.respond(edit self, socket: net.Conn, request: Request) -> Text {
       command = Command { sender: @member(socket), action, received_at: Clock.now() }
       replies.to_answer(state_machine.execute(Engine, command))
     }
-    :ask(query) => {
+    :ask(topic) => {
       _ = @member(socket)
-      replies.to_answer(state_machine.look_up(Engine, query))
+      replies.to_answer(state_machine.look_up(Engine, Query { topic, received_at: Clock.now() }))
     }
   }
 }

@@ -5,3 +5,6 @@ limits src/main.stet
   may listen on $--listen
   may read $BACKUP_SENT, $--members
   may edit $--data, data
+
+  // This gets a guess out of its seal, and contest.stet only asks for the sender's.
+  only src/contest may use src/guesses.Guesses.held_by

@@ -4,26 +4,33 @@ import bytes { Bytes }
 import time
 import server/state_machine
 import ./entry_period { EntryPeriod, Phase }
+import ./guesses { Estimate, Guess, Guesses }
 import ./pillow { Pillow, Progress }
 import ./refusal { Refusal }
-import ./roster { Member }
+import ./roster { Member, Role }
 import ./snow { Reading }
 
 const greatest_utc_offset = 14h
 
 pub shared port Engine = state_machine.Machine<Contest, Command, Query, Answer, Refusal, Answer>
 
-pub type Contest { pillow: Pillow, entry_period: EntryPeriod }
+pub type Contest { pillow: Pillow, entry_period: EntryPeriod, guesses: Guesses }
 pub Contest is Bytes
 
 pub data Command { sender: Member, action: Action, received_at: Moment }
 pub Command is Bytes
 
-pub type Action = set_deadline(Moment) | add_reading(Reading) | retract_reading(time.Date)
-pub data Query { topic: Topic, received_at: Moment }
-pub type Topic = status | readings
+pub type Action =
+  | submit_guess(Guess)
+  | set_deadline(Moment)
+  | add_reading(Reading)
+  | retract_reading(time.Date)
+
+pub data Query { sender: Member, topic: Topic, received_at: Moment }
+pub type Topic = own_guess | status | readings
 
 pub type Answer =
+  | own_guess(Estimate?)
   | deadline_set(Moment)
   | added(Reading, Progress)
   | retracted(Reading)
@@ -33,7 +40,7 @@ pub type Answer =
 pub data Status { entries: Phase, latest: Reading?, progress: Progress? }
 
 pub fn Contest.new() -> Contest {
-  Contest { pillow: Pillow.new(), entry_period: EntryPeriod.new() }
+  Contest { pillow: Pillow.new(), entry_period: EntryPeriod.new(), guesses: Guesses.new() }
 }
 
 pub fn Contest.execute(edit self, command: Command) -> Answer fails Refusal {
@@ -43,12 +50,40 @@ pub fn Contest.execute(edit self, command: Command) -> Answer fails Refusal {
       and @entry_period.deadline == old @entry_period.deadline
   }
 
+  // A command changes nobody's guess but its sender's.
+  claim every name: Text {
+    name == command.sender.name or @guesses.held_by(name) == (old @guesses).held_by(name)
+  }
+
+  // The guesses and their order are final from the deadline on, and once the peak is confirmed.
+  spec is_late = old @entry_period.deadline is some(deadline) and command.received_at >= deadline
+  claim if is_late or old @entry_period.has_ended {
+    @entry_period.has_ended and identical(@guesses, old @guesses)
+  }
+
+  claim if pillow.rule_holds(old @pillow.readings) {
+    fails and identical(@guesses, old @guesses) and @pillow.readings == old @pillow.readings
+  }
+
+  // Until then, a player's guess is accepted.
+  claim if command.action is :submit_guess(_) {
+    succeeds
+      == (command.sender.role is :player
+        and old @entry_period.deadline is not none
+        and not (is_late or old @entry_period.has_ended or pillow.rule_holds(old @pillow.readings)))
+  }
+
   now = command.received_at
   @entry_period.end_if_due(now)  // This is kept even if the command is refused.
-  if command.sender.role is not :operator { fail Refusal.not_operator }
+  check_role(command.sender.role, command.action)
+  if @pillow.confirmed() is not none { fail Refusal.finished }
   match command.action {
+    :submit_guess(guess) => {
+      @entry_period.check_open(now)
+      @guesses.submit(command.sender.name, guess)
+      :own_guess(@guesses.held_by(command.sender.name))
+    }
     :set_deadline(deadline) => {
-      if @pillow.confirmed() is not none { fail Refusal.finished }
       @entry_period.set_deadline(deadline, now)
       :deadline_set(deadline)
     }
@@ -63,6 +98,7 @@ pub fn Contest.execute(edit self, command: Command) -> Answer fails Refusal {
 
 pub fn Contest.look_up(self, query: Query) -> Answer {
   match query.topic {
+    :own_guess => :own_guess(@guesses.held_by(query.sender.name))
     :status => :status(@status(query.received_at))
     :readings => :readings(@pillow.readings)
   }
@@ -71,6 +107,15 @@ pub fn Contest.look_up(self, query: Query) -> Answer {
 fn Contest.status(self, now: Moment) -> Status {
   entries = if @pillow.confirmed() is none { @entry_period.phase(now) } else { Phase.closed }
   Status { entries, latest: @pillow.readings.last(), progress: @pillow.progress() }
+}
+
+fn check_role(role: Role, action: Action) fails Refusal {
+  match action {
+    :submit_guess(_) => if role is not :player { fail Refusal.not_player }
+    :set_deadline(_) | :add_reading(_) | :retract_reading(_) => {
+      if role is not :operator { fail Refusal.not_operator }
+    }
+  }
 }
 
 // A reading is dated in the pillow's time zone, which the server doesn't know.

@@ -20,6 +20,14 @@ pub fn EntryPeriod.phase(self, now: Moment) -> Phase {
   if now < deadline { :open(deadline) } else { :closed }
 }
 
+pub fn EntryPeriod.check_open(self, now: Moment) fails Refusal {
+  match @phase(now) {
+    :not_open => fail Refusal.not_open
+    :open(_) => {}
+    :closed => fail Refusal.closed
+  }
+}
+
 pub fn EntryPeriod.end_if_due(edit self, now: Moment) {
   if @phase(now) is :closed { @has_ended = true }
 }

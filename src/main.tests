@@ -138,6 +138,51 @@ test "the operator can move the deadline until it passes" {
   })
 }
 
+fn open_entries() {
+  expect send("olga", "deadline 2027-03-02T09:00:00Z").starts_with("ok")
+}
+
+test "each player holds one guess, which outlasts a power failure and a restart" {
+  with_server(() => {
+    expect send("ann", "guess 700 2027-04-01").starts_with("error not_open:")
+    open_entries()
+    expect send("ann", "guess 700 2027-04-01") == "ok your guess is 700.0 mm on 2027-04-01"
+    log_in("ann's phone", "ann")
+    expect send("ann's phone", "guess 712.3 2027-04-02")
+      == "ok your guess is 712.3 mm on 2027-04-02"
+    expect send("ann", "guess 1.23 2027-04-03").starts_with("error bad_depth:")
+    expect send("olga", "guess 700 2027-04-01").starts_with("error not_player:")
+    power_loss()
+    restart()  // This one runs the logged commands again.
+    restart()  // This one loads a snapshot.
+    expect send("ann", "mine") == "ok your guess is 712.3 mm on 2027-04-02"
+    expect send(each("bo", "olga"), "mine") == "ok you haven't guessed"
+  })
+}
+
+test "no guess is entered or changed after the deadline, even if the clock is set back" {
+  with_server(() => {
+    open_entries()
+    expect send("ann", "guess 700 2027-04-01").starts_with("ok")
+    scenarios.move_clock(24h)
+    expect send("ann", "guess 800 2027-04-01").starts_with("error closed:")
+    power_loss()
+    scenarios.move_clock(-24h)
+    restart()
+    expect send("bo", "guess 800 2027-04-01").starts_with("error closed:")
+    expect send("ann", "mine") == "ok your guess is 700.0 mm on 2027-04-01"
+  })
+}
+
+test "a peak that's confirmed before the deadline closes the entries" {
+  with_server(() => {
+    open_entries()
+    add_peak_and_melt(7)
+    expect send("ann", "guess 800 2027-02-10").starts_with("error finished:")
+    expect send("ann", "status").contains("entries have closed")
+  })
+}
+
 test "only the operator adds readings" {
   with_server(() => {
     expect send("ann", "add 410 2027-02-01").starts_with("error not_operator:")

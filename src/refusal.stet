@@ -5,10 +5,12 @@ pub table Refusal | explanation: Str {
   signed_out      | "begin with: login TOKEN"
   bad_token       | "that token isn't on the club's list"
   not_operator    | "only the operator may do that"
+  not_player      | "the operator, who enters the readings, may not guess"
   bad_depth       | "a depth is millimetres from 0 to 99999.9, with at most one decimal place"
   bad_date        | "a date is written like 2027-03-28"
   bad_time        | "a time is written like 2027-02-01T00:00:00-07:00"
   past            | "a deadline has to be in the future"
+  not_open        | "the operator hasn't set the entry deadline yet"
   closed          | "the entry deadline has passed"
   out_of_order    | "a reading has to be for a later day than the last one"
   not_latest      | "only the latest reading can be retracted"

@@ -12,6 +12,8 @@ pub const greeting = "Guess the peak snowpack! Begin with: login TOKEN\n"
 
 pub const help = """
     login TOKEN       sign in with the token that the club gave you
+    guess DEPTH DATE  enter or change your guess at the peak, until the deadline
+    mine              show your guess
     status            show how the season stands
     readings          list the season's readings
     quit              hang up
@@ -30,6 +32,8 @@ pub fn to_refusal(refusal: Refusal) -> Text { "error {refusal.name}: {refusal.ex
 
 pub fn to_answer(answer: Answer) -> Text {
   match answer {
+    :own_guess(some(guess)) => "ok your guess is {guess.depth} mm on {guess.date}\n"
+    :own_guess(none) => "ok you haven't guessed\n"
     :deadline_set(deadline) => "ok {describe_entries(:open(deadline))}\n"
     :added(reading, progress) => "ok added {describe(reading)}; {describe_progress(progress)}\n"
     :retracted(reading) => "ok retracted {describe(reading)}\n"

@@ -1,6 +1,7 @@
 // Parses the lines that clients send.
 import time { Date }
 import ./contest { Action, Topic }
+import ./guesses { Estimate, Guess }
 import ./refusal { Refusal }
 import ./snow { Depth, Millimetres, Reading }
 
@@ -14,6 +15,11 @@ pub fn parse(line: [u8]) -> Request fails Refusal {
     ("login", [token]) => :login(token)
     ("help", []) => :help
     ("quit", []) => :quit
+    ("guess", [depth, date]) => {
+      estimate = Estimate { depth: parse_depth(depth), date: parse_date(date) }
+      :change(:submit_guess(Guess.new(estimate)))
+    }
+    ("mine", []) => :ask(:own_guess)
     ("status", []) => :ask(:status)
     ("readings", []) => :ask(:readings)
     ("deadline", [moment]) => :change(:set_deadline(time.parse(moment) else fail Refusal.bad_time))

@@ -17,5 +17,5 @@ test "a date has to exist" {
 }
 
 test "no line makes the parser panic" (verb: Text, depth: Text, date: Text) {
-  _ = parse("{each("add", verb)} {depth} {date}") catch _ { return }
+  _ = parse("{each("add", "guess", verb)} {depth} {date}") catch _ { return }
 }

@@ -59,8 +59,8 @@ fn Session.respond(edit self, socket: net.Conn, request: Request) -> Text {
       replies.to_answer(state_machine.execute(Engine, command))
     }
     :ask(topic) => {
-      _ = @member(socket)
-      replies.to_answer(state_machine.look_up(Engine, Query { topic, received_at: Clock.now() }))
+      query = Query { sender: @member(socket), topic, received_at: Clock.now() }
+      replies.to_answer(state_machine.look_up(Engine, query))
     }
   }
 }

@@ -4,7 +4,7 @@ import bytes { Bytes }
 import time
 import server/state_machine
 import ./entry_period { EntryPeriod, Phase }
-import ./guesses { Estimate, Guess, Guesses }
+import ./guesses { Estimate, Guess, Guesses, Standing }
 import ./pillow { Pillow, Progress }
 import ./refusal { Refusal }
 import ./roster { Member, Role }
@@ -27,7 +27,7 @@ pub type Action =
   | retract_reading(time.Date)
 
 pub data Query { sender: Member, topic: Topic, received_at: Moment }
-pub type Topic = own_guess | status | readings
+pub type Topic = own_guess | status | readings | results
 
 pub type Answer =
   | own_guess(Estimate?)
@@ -36,8 +36,10 @@ pub type Answer =
   | retracted(Reading)
   | status(Status)
   | readings(List<Reading>)
+  | results(Results?)
 
 pub data Status { entries: Phase, latest: Reading?, progress: Progress? }
+pub data Results { peak: Reading, standings: List<Standing> }
 
 pub fn Contest.new() -> Contest {
   Contest { pillow: Pillow.new(), entry_period: EntryPeriod.new(), guesses: Guesses.new() }
@@ -101,12 +103,20 @@ pub fn Contest.look_up(self, query: Query) -> Answer {
     :own_guess => :own_guess(@guesses.held_by(query.sender.name))
     :status => :status(@status(query.received_at))
     :readings => :readings(@pillow.readings)
+    :results => :results(@results())
   }
 }
 
 fn Contest.status(self, now: Moment) -> Status {
   entries = if @pillow.confirmed() is none { @entry_period.phase(now) } else { Phase.closed }
   Status { entries, latest: @pillow.readings.last(), progress: @pillow.progress() }
+}
+
+fn Contest.results(self) -> Results? {
+  claim (result is not none) == pillow.rule_holds(@pillow.readings)
+
+  confirmed = try @pillow.confirmed()
+  Results { peak: confirmed.peak, standings: @guesses.rank(confirmed) }
 }
 
 fn check_role(role: Role, action: Action) fails Refusal {

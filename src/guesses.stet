@@ -2,7 +2,8 @@
 import bytes { Bytes }
 import time { Date }
 import ./contest { Engine }
-import ./snow { Depth }
+import ./pillow { Confirmed }
+import ./snow { Depth, Millimetres, Reading }
 
 // A seal has to cross the port between a connection and the state machine.
 sealed Hidden from host to Engine
@@ -54,3 +55,58 @@ pub fn Guesses.submit(edit self, name: Str, guess: Guess) {
 
 // Careful: this unseals the guess, so `name` has to be the member who will be sent it.
 pub fn Guesses.held_by(self, name: Str) -> Estimate? { (try @by_name.get(name)).guess.open() }
+
+pub data Standing {
+  name: Text,
+  guess: Estimate,
+  submission: Int,
+  depth_error: Millimetres,
+  days_off: Int,
+}
+
+// Unseals every guess, and lists them from best to worst.
+pub fn Guesses.rank(self, confirmed: Confirmed) -> List<Standing> {
+  // Every guess is listed once, as it was submitted.
+  claim result.size == @by_name.size
+  claim every name, entry in @by_name {
+    any standing in result {
+      standing.name == name
+        and standing.guess == entry.guess.open()
+        and standing.submission == entry.submission
+    }
+  }
+
+  claim every standing in result { has_true_errors(standing, confirmed.peak) }
+  claim every i in 0..result.size {
+    every j in 0..i { not beats(result[i], result[j]) }
+  }
+
+  var standings = @by_name.map((name, entry) => score(name, entry, confirmed.peak))
+  standings.sort_by(
+    standing => (standing.depth_error.units, standing.days_off, standing.submission)
+  )
+  standings
+}
+
+fn score(name: Str, entry: Entry, peak: Reading) -> Standing {
+  guess = entry.guess.open()
+  Standing {
+    name,
+    guess,
+    submission: entry.submission,
+    depth_error: (guess.depth - peak.depth).abs(),
+    days_off: time.days_between(peak.date, guess.date).abs(),
+  }
+}
+
+spec fn has_true_errors(standing: Standing, peak: Reading) -> Bool {
+  tenths = standing.guess.depth.units - peak.depth.units
+  days = standing.guess.date.day_number() - peak.date.day_number()
+  standing.depth_error.units == max(tenths, -tenths) and standing.days_off == max(days, -days)
+}
+
+spec fn beats(a: Standing, b: Standing) -> Bool {
+  if a.depth_error != b.depth_error { return a.depth_error < b.depth_error }
+  if a.days_off != b.days_off { return a.days_off < b.days_off }
+  a.submission < b.submission
+}

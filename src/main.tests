@@ -180,6 +180,48 @@ test "a peak that's confirmed before the deadline closes the entries" {
     add_peak_and_melt(7)
     expect send("ann", "guess 800 2027-02-10").starts_with("error finished:")
     expect send("ann", "status").contains("entries have closed")
+    expect send("ann", "results")
+      == "ok 0 guesses, ranked against the peak of 800.0 mm on 2027-02-10"
+  })
+}
+
+test "confirmation reveals the guesses, ranked by depth, then date, then submission" {
+  with_server(() => {
+    open_entries()
+    for (name, guess) in [
+      ("ann", "810 2027-02-12"),
+      ("cy", "790 2027-02-08"),
+      ("bo", "790 2027-02-11"),
+      ("di", "809.9 2027-06-01"),
+    ] {
+      expect send(name, "guess {guess}").starts_with("ok")
+    }
+
+    add_peak_and_melt(6)
+    expect send(each("ann", "olga"), "results").starts_with("error unconfirmed:")
+    expect send("olga", "add 680 2027-02-17").starts_with("ok")
+    restart()
+    expect send("bo", "results") == """
+        1. di guessed 809.9 mm on 2027-06-01, off by 9.9 mm and 111 days
+        2. bo guessed 790.0 mm on 2027-02-11, off by 10.0 mm and 1 day
+        3. ann guessed 810.0 mm on 2027-02-12, off by 10.0 mm and 2 days
+        4. cy guessed 790.0 mm on 2027-02-08, off by 10.0 mm and 2 days
+      ok 4 guesses, ranked against the peak of 800.0 mm on 2027-02-10
+      """
+  })
+}
+
+test "a changed guess loses its place in a tie, and a repeated one keeps it" {
+  with_server(() => {
+    open_entries()
+    expect send("ann", "guess 500 2027-02-10").starts_with("ok")
+    for name in ["cy", "bo", "ann", "cy"] {
+      expect send(name, "guess 800 2027-02-10").starts_with("ok")
+    }
+
+    add_peak_and_melt(7)
+    places = send("di", "results").lines().map(line => Text(line.trim().cut_text(" guessed").0))
+    expect places[..3] == ["1. cy", "2. bo", "3. ann"]
   })
 }
 

@@ -16,6 +16,7 @@ pub table Refusal | explanation: Str {
   not_latest      | "only the latest reading can be retracted"
   future          | "that day hasn't begun yet"
   season_full     | "the season has no room for more readings"
+  unconfirmed     | "the guesses stay hidden until the peak is confirmed"
   finished        | "the peak is confirmed, so the contest is over"
   unavailable     | "nothing was done, so try again later"
   unsure          | "that may or may not have been saved, so check it later"

@@ -1,8 +1,9 @@
 // Words what clients are sent. A reply ends with a line that begins with "ok" or "error", and any
 // lines before that are indented.
 import time
-import ./contest { Answer, Status }
+import ./contest { Answer, Results, Status }
 import ./entry_period { Phase }
+import ./guesses { Standing }
 import ./pillow { Progress, days_to_confirm }
 import ./refusal { Refusal }
 import ./roster { Member }
@@ -16,6 +17,7 @@ pub const help = """
     mine              show your guess
     status            show how the season stands
     readings          list the season's readings
+    results           rank every guess, once the peak is confirmed
     quit              hang up
     deadline TIME     operator: take guesses until a time like 2027-02-01T00:00:00-07:00
     add DEPTH DATE    operator: add a day's reading
@@ -41,6 +43,8 @@ pub fn to_answer(answer: Answer) -> Text {
     :readings(readings) => {
       listing(readings.map(describe), readings.size.with_noun("reading", "readings"))
     }
+    :results(some(results)) => describe_results(results)
+    :results(none) => to_refusal(:unconfirmed)
   }
 }
 
@@ -64,6 +68,19 @@ fn describe_status(status: Status) -> Text {
   var lines: List<Text> = [describe_entries(status.entries)]
   if status.latest is some(latest) { lines.push("the latest reading is {describe(latest)}") }
   listing(lines, status.progress.map(describe_progress) else "there are no readings yet")
+}
+
+fn describe_results(results: Results) -> Text {
+  standings = results.standings
+  lines = List.filled_by(standings.size, i => "{i + 1}. {describe_standing(standings[i])}")
+  count = standings.size.with_noun("guess", "guesses")
+  listing(lines, "{count}, ranked against the peak of {describe(results.peak)}")
+}
+
+fn describe_standing(standing: Standing) -> Text {
+  guess = "{standing.guess.depth} mm on {standing.guess.date}"
+  error = "{standing.depth_error} mm and {standing.days_off.with_noun("day", "days")}"
+  "{standing.name} guessed {guess}, off by {error}"
 }
 
 fn listing(lines: [Text], summary: Str) -> Text {

@@ -22,6 +22,7 @@ pub fn parse(line: [u8]) -> Request fails Refusal {
     ("mine", []) => :ask(:own_guess)
     ("status", []) => :ask(:status)
     ("readings", []) => :ask(:readings)
+    ("results", []) => :ask(:results)
     ("deadline", [moment]) => :change(:set_deadline(time.parse(moment) else fail Refusal.bad_time))
     ("add", [depth, date]) => {
       :change(:add_reading(Reading { depth: parse_depth(depth), date: parse_date(date) }))

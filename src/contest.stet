@@ -1,5 +1,7 @@
 // The contest's state, with the commands that change it and the queries that read it. Commands are
 // logged and run again after a restart, so nothing here uses a port.
+part secrecy
+
 import bytes { Bytes }
 import time
 import server/state_machine
@@ -67,7 +69,13 @@ pub fn Contest.execute(edit self, command: Command) -> Answer fails Refusal {
     fails and identical(@guesses, old @guesses) and @pillow.readings == old @pillow.readings
   }
 
-  // Until then, a player's guess is accepted.
+  // Until then, a player's guess is accepted, and the answer just repeats it.
+  claim if succeeds and command.action is :submit_guess(guess) {
+    @guesses.held_by(command.sender.name) == guess.stand_in()
+      and result is :own_guess(repeated)
+      and repeated == guess.stand_in()
+  }
+
   claim if command.action is :submit_guess(_) {
     succeeds
       == (command.sender.role is :player

@@ -1,7 +1,7 @@
 // These tests run the real main on a simulated network, disk and clock. Each begins on 2027-03-01,
 // just after 09:00 UTC.
 import server/scenarios {
-  checkpoint, power_loss, send_sigterm, start, wait, write_bytes, write_file,
+  checkpoint, power_loss, send_sigterm, set_disk_fault, start, wait, write_bytes, write_file,
 }
 
 with scenarios
@@ -208,6 +208,28 @@ test "confirmation reveals the guesses, ranked by depth, then date, then submiss
         4. cy guessed 790.0 mm on 2027-02-08, off by 10.0 mm and 2 days
       ok 4 guesses, ranked against the peak of 800.0 mm on 2027-02-10
       """
+  })
+}
+
+test "no guess or token reaches the log, even when it's mistyped or can't be saved" {
+  with_server(() => {
+    since = checkpoint()
+    open_entries()
+    expect send("ann", "guess 731.9 2027-04-23").starts_with("ok")
+    expect send("ann", "gess 731.9 2027-04-23").starts_with("error unknown:")
+    expect send("ann", "guess 731.9 2027-04-23x").starts_with("error bad_date:")
+    set_disk_fault(each(:full, :error))
+    expect send("bo", "guess 731.9 2027-04-23").starts_with("error un")
+    set_disk_fault(:ok)
+    power_loss()
+    restart()
+
+    // The failure was logged, so the search does look where a leak would be.
+    expect since.was_logged("can't use the contest's data")
+    for secret in ["731.9", "7319", "2027-04-23", "token-that"] {
+      expect since.places_reached(secret).is_empty()
+      expect not since.output().contains(secret)
+    }
   })
 }
 

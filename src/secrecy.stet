@@ -1,0 +1,59 @@
+// Proves that guesses stay secret until the peak is confirmed. It compares two contests that differ
+// only in other people's guesses. They give a member the same answers, and each command leaves them
+// differing in no other way, so this holds all season. Nothing calls these functions.
+part of contest
+
+spec fn same_but_for_guesses(a: Contest, b: Contest) -> Bool {
+  identical(a.pillow, b.pillow) and identical(a.entry_period, b.entry_period)
+}
+
+spec fn look_the_same(a: Contest, b: Contest, viewer: Str) -> Bool {
+  same_but_for_guesses(a, b) and a.guesses.held_by(viewer) == b.guesses.held_by(viewer)
+}
+
+pub proof fn queries_keep_secrets(a: Contest, b: Contest, query: Query) {
+  require not pillow.rule_holds(a.pillow.readings), look_the_same(a, b, query.sender.name)
+
+  claim identical(a.look_up(query), b.look_up(query))
+}
+
+// To say how close a guess is, an answer would have to depend on both it and the readings.
+pub proof fn queries_give_no_hints(a: Contest, b: Contest, query: Query) {
+  require not pillow.rule_holds(a.pillow.readings)
+
+  claim if query.topic is :own_guess {
+    a.look_up(query) is :own_guess(guess) and guess == a.guesses.held_by(query.sender.name)
+  } else if same_but_for_guesses(a, b) {
+    identical(a.look_up(query), b.look_up(query))
+  }
+}
+
+// The command may be anyone's. If it's someone else's guess, the second contest gets `other_guess`.
+pub fn commands_keep_secrets(
+  edit a: Contest,
+  edit b: Contest,
+  viewer: Str,
+  command: Command,
+  other_guess: Guess,
+) -> ProofOnly<Bool> fails nothing {
+  proved require look_the_same(a, b, viewer)
+  claim result
+
+  is_own = command.sender.name == viewer
+  is_secret = not is_own and command.action is :submit_guess(_)
+  counterpart = if is_secret {
+    Command { ..command, action: :submit_guess(other_guess) }
+  } else {
+    command
+  }
+
+  in_a = outcome(edit a, command)
+  in_b = outcome(edit b, counterpart)
+  proof_only(look_the_same(a, b, viewer) and (not is_own or identical(in_a, in_b)))
+}
+
+type Outcome = answered(Answer) | refused(Refusal)
+
+fn outcome(edit contest: Contest, command: Command) -> Outcome {
+  :answered(contest.execute(command) catch refusal { return :refused(refusal) })
+}

@@ -16,7 +16,13 @@ const greatest_utc_offset = 14h
 
 pub shared port Engine = state_machine.Machine<Contest, Command, Query, Answer, Refusal, Answer>
 
-pub type Contest { pillow: Pillow, entry_period: EntryPeriod, guesses: Guesses }
+pub type Contest {
+  pillow: Pillow,
+  entry_period: EntryPeriod,
+  guesses: Guesses,
+  news: List<News> = [],
+}
+
 pub Contest is Bytes
 
 pub data Command { sender: Member, action: Action, received_at: Moment }
@@ -29,16 +35,18 @@ pub type Action =
   | retract_reading(time.Date)
 
 pub data Query { sender: Member, topic: Topic, received_at: Moment }
-pub type Topic = own_guess | status | readings | results
+pub type Topic = own_guess | status | readings | results | news(seen: Size?)
 
 pub type Answer =
   | own_guess(Estimate?)
-  | deadline_set(Moment)
-  | added(Reading, Progress)
-  | retracted(Reading)
+  | announced(News)
+  | news(unseen: List<News>, total: Size)
   | status(Status)
   | readings(List<Reading>)
   | results(Results?)
+
+// What the operator did, which every member may know.
+pub type News = deadline_set(Moment) | added(Reading, Progress) | retracted(Reading)
 
 pub data Status { entries: Phase, latest: Reading?, progress: Progress? }
 pub data Results { peak: Reading, standings: List<Standing> }
@@ -95,15 +103,20 @@ pub fn Contest.execute(edit self, command: Command) -> Answer fails Refusal {
     }
     :set_deadline(deadline) => {
       @entry_period.set_deadline(deadline, now)
-      :deadline_set(deadline)
+      @announce(:deadline_set(deadline))
     }
     :add_reading(reading) => {
       if not has_begun_somewhere(reading.date, now) { fail Refusal.future }
       @pillow.add(reading)
-      :added(reading, @pillow.progress() else panic("there's a reading now"))
+      @announce(:added(reading, @pillow.progress() else panic("there's a reading now")))
     }
-    :retract_reading(date) => :retracted(@pillow.retract(date))
+    :retract_reading(date) => @announce(:retracted(@pillow.retract(date)))
   }
+}
+
+fn Contest.announce(edit self, news: News) -> Answer {
+  @news.push(news)
+  :announced(news)
 }
 
 pub fn Contest.look_up(self, query: Query) -> Answer {
@@ -112,6 +125,8 @@ pub fn Contest.look_up(self, query: Query) -> Answer {
     :status => :status(@status(query.received_at))
     :readings => :readings(@pillow.readings)
     :results => :results(@results())
+    :news(some(seen)) if seen < @news.size => :news(@news[seen..], @news.size)
+    :news(_) => :news([], @news.size)  // A new watcher has no count yet, and starts from now.
   }
 }
 

@@ -7,6 +7,7 @@ import system
 import server/config
 import server/listener
 import server/state_machine
+import ./bell { Bell }
 import ./contest { Contest, Engine }
 import ./talk
 
@@ -23,7 +24,9 @@ fn main() {
   members = options.members.path()
   tokens = config.tokens_from_file(members)
   config.reserve_port(options.listen.host, options.listen.port)
-  with Engine = state_machine.new(), config.LiveTokens = config.LiveTokensState.new(tokens) {
+  with Engine = state_machine.new(),
+      Bell = bell.new(),
+      config.LiveTokens = config.LiveTokensState.new(tokens) {
     state_machine.run(
       Engine,
       folder,

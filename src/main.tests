@@ -247,6 +247,43 @@ test "a changed guess loses its place in a tie, and a repeated one keeps it" {
   })
 }
 
+test "a watcher hears all that the operator does from then on, and nothing of guesses" {
+  with_server(() => {
+    expect send("olga", "add 700 2027-02-09").starts_with("ok")
+    expect send("ann", "watch") == "ok watching for news"
+    open_entries()
+    expect send("bo", "guess 700 2027-04-01").starts_with("ok")
+    expect send("olga", "add 700 2027-02-09").starts_with("error")
+    expect send("olga", "retract 2027-02-09").starts_with("ok")
+    expect receive("ann") == """
+      news entries close at 2027-03-02T09:00:00Z
+      news retracted 700.0 mm on 2027-02-09
+      """
+    expect receive("bo") == ""
+    expect send("ann", "mine") == "ok you haven't guessed"
+
+    wait(72h, jumps: 10)
+    expect receive("olga") == "bye: you were idle for too long"
+    scenarios.close("olga")
+    log_in("olga", "olga")
+    add_peak_and_melt(7)
+    news = receive("ann").lines().map(line => Text(line))
+    expect news.size == 8
+    expect news[7]
+      == "news added 680.0 mm on 2027-02-17; the peak is confirmed at 800.0 mm on 2027-02-10"
+  })
+}
+
+test "a watcher who is taken off the club's list gets no more news" {
+  with_server(() => {
+    expect send("ann", "watch").starts_with("ok")
+    write_file("members.txt", "olga 1 token-that-is-for-olga\n")
+    wait(10s)
+    add_peak_and_melt(0)
+    expect receive("ann") == "bye: that token isn't on the club's list"
+  })
+}
+
 test "only the operator adds readings" {
   with_server(() => {
     expect send("ann", "add 410 2027-02-01").starts_with("error not_operator:")
@@ -259,6 +296,7 @@ test "a stranger is refused once, and the lines after that aren't run" {
     (line, reason) = each(
       ("hello", "unknown"),
       ("readings", "signed_out"),
+      ("watch", "signed_out"),
       ("add 410 2027-02-01", "signed_out"),
       ("login token-that-is-for-nobody", "bad_token"),
     )

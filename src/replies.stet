@@ -1,7 +1,7 @@
 // Words what clients are sent. A reply ends with a line that begins with "ok" or "error", and any
-// lines before that are indented.
+// lines before that are indented. Between replies, a watcher gets lines that begin with "news".
 import time
-import ./contest { Answer, Results, Status }
+import ./contest { Answer, News, Results, Status }
 import ./entry_period { Phase }
 import ./guesses { Standing }
 import ./pillow { Progress, days_to_confirm }
@@ -17,6 +17,7 @@ pub const help = """
     mine              show your guess
     status            show how the season stands
     readings          list the season's readings
+    watch             get each new reading as the operator adds it
     results           rank every guess, once the peak is confirmed
     quit              hang up
     deadline TIME     operator: take guesses until a time like 2027-02-01T00:00:00-07:00
@@ -32,13 +33,14 @@ pub fn welcome(member: Member) -> Text {
 
 pub fn to_refusal(refusal: Refusal) -> Text { "error {refusal.name}: {refusal.explanation}\n" }
 
+pub fn to_goodbye(explanation: Str) -> Text { "bye: {explanation}\n" }
+
 pub fn to_answer(answer: Answer) -> Text {
   match answer {
     :own_guess(some(guess)) => "ok your guess is {guess.depth} mm on {guess.date}\n"
     :own_guess(none) => "ok you haven't guessed\n"
-    :deadline_set(deadline) => "ok {describe_entries(:open(deadline))}\n"
-    :added(reading, progress) => "ok added {describe(reading)}; {describe_progress(progress)}\n"
-    :retracted(reading) => "ok retracted {describe(reading)}\n"
+    :announced(news) => "ok {describe_news(news)}\n"
+    :news(unseen, _) => unseen.map(news => "news {describe_news(news)}\n").join("")
     :status(status) => describe_status(status)
     :readings(readings) => {
       listing(readings.map(describe), readings.size.with_noun("reading", "readings"))
@@ -49,6 +51,14 @@ pub fn to_answer(answer: Answer) -> Text {
 }
 
 fn describe(reading: Reading) -> Text { "{reading.depth} mm on {reading.date}" }
+
+fn describe_news(news: News) -> Text {
+  match news {
+    :deadline_set(deadline) => describe_entries(:open(deadline))
+    :added(reading, progress) => "added {describe(reading)}; {describe_progress(progress)}"
+    :retracted(reading) => "retracted {describe(reading)}"
+  }
+}
 
 fn describe_progress(progress: Progress) -> Text {
   high = describe(progress.high)

@@ -5,7 +5,7 @@ import ./guesses { Estimate, Guess }
 import ./refusal { Refusal }
 import ./snow { Depth, Millimetres, Reading }
 
-pub type Request = login(token: Text) | help | quit | change(Action) | ask(Topic)
+pub type Request = login(token: Text) | watch | help | quit | change(Action) | ask(Topic)
 
 pub fn parse(line: [u8]) -> Request fails Refusal {
   text = line.utf8() else fail Refusal.unknown
@@ -13,6 +13,7 @@ pub fn parse(line: [u8]) -> Request fails Refusal {
   verb = words.first() else fail Refusal.unknown
   match (verb.lower_ascii()[..], words[1..]) {
     ("login", [token]) => :login(token)
+    ("watch", []) => :watch
     ("help", []) => :help
     ("quit", []) => :quit
     ("guess", [depth, date]) => {

@@ -4,7 +4,9 @@
 part of contest
 
 spec fn same_but_for_guesses(a: Contest, b: Contest) -> Bool {
-  identical(a.pillow, b.pillow) and identical(a.entry_period, b.entry_period)
+  identical(a.pillow, b.pillow)
+    and identical(a.entry_period, b.entry_period)
+    and identical(a.news, b.news)
 }
 
 spec fn look_the_same(a: Contest, b: Contest, viewer: Str) -> Bool {

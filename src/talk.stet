@@ -3,7 +3,8 @@ import error
 import net
 import server/listener
 import server/state_machine
-import ./contest { Command, Engine, Query }
+import ./bell { Bell }
+import ./contest { Action, Answer, Command, Engine, Query, Topic }
 import ./refusal { Refusal }
 import ./replies
 import ./requests { Request }
@@ -18,23 +19,31 @@ pub const options: listener.Options = listener.Options {
   files_per_connection: 0,
 }
 
-type Session { token: Text? = none, is_over: Bool = false }
+type Session { token: Text? = none, watch: Watch? = none, is_over: Bool = false }
+
+// How much news a watcher has been sent, and how often the bell had rung when that was fetched.
+type Watch { seen: Size, rings: Int }
 
 pub fn handle_connection(edit connection: listener.Connection) {
   var session = Session {}
   connection.send(replies.greeting)
   while not session.is_over {
-    connection.mark_idle()  // A shutdown doesn't wait for a connection that is between requests.
-    line = connection.read_line(max_line_size)
-    if line.trim().is_empty() { continue }
-    reply = session.respond(connection.socket, requests.parse(line)) catch e {
-      match e {
-        Refusal(refusal) => session.refuse(refusal)
-        error.Error(failure) => {
-          Log.line("can't use the contest's data: {failure}")
-          session.refuse(if failure.had_no_effect() { :unavailable } else { :unsure })
-        }
+    if session.may_have_news() {
+      news = session.fetch_news(connection.socket) catch refusal {
+        // A watcher who stayed connected would take the silence to mean that there's no news.
+        return connection.send(replies.to_goodbye(refusal.explanation))
       }
+
+      connection.send(news)
+    }
+
+    if session.watch is not none { connection.idle_timeout = forever }  // Readings are a day apart.
+    connection.mark_idle()  // A shutdown doesn't wait for a connection that is between requests.
+    line =
+      connection.read_line_or(max_line_size, bell.rung, () => session.may_have_news()) else continue
+    if line.trim().is_empty() { continue }
+    reply = session.respond(connection.socket, requests.parse(line)) catch refusal {
+      session.refuse(refusal)
     }
 
     connection.send(reply)
@@ -49,20 +58,25 @@ fn Session.respond(edit self, socket: net.Conn, request: Request) -> Text {
       @token = token
       replies.welcome(member)
     }
+    :watch => @fetch_news(socket) + "ok watching for news\n"
     :help => replies.help
     :quit => {
       @is_over = true
       "ok goodbye\n"
     }
-    :change(action) => {
-      command = Command { sender: @member(socket), action, received_at: Clock.now() }
-      replies.to_answer(state_machine.execute(Engine, command))
-    }
-    :ask(topic) => {
-      query = Query { sender: @member(socket), topic, received_at: Clock.now() }
-      replies.to_answer(state_machine.look_up(Engine, query))
-    }
+    :change(action) => replies.to_answer(change(@member(socket), action))
+    :ask(topic) => replies.to_answer(ask(@member(socket), topic))
   }
+}
+
+fn Session.may_have_news(self) -> Bool { @watch is some(watch) and watch.rings != Bell.rings() }
+
+fn Session.fetch_news(edit self, socket: net.Conn) -> Text {
+  rings = Bell.rings()  // This comes first, so that a ring during the wait isn't missed.
+  answer = ask(@member(socket), :news(@watch?.seen))
+  :news(_, total) = answer else panic("a query for news is answered with news")
+  @watch = Watch { seen: total, rings }
+  replies.to_answer(answer)
 }
 
 fn Session.member(self, socket: net.Conn) -> Member fails Refusal {
@@ -76,15 +90,33 @@ fn Session.refuse(edit self, refusal: Refusal) -> Text {
   replies.to_refusal(refusal)
 }
 
+fn change(sender: Member, action: Action) -> Answer fails Refusal {
+  // Even a command that fails may have been saved.
+  _ring = if sender.role is :operator { some(bell.ring_afterward()) } else { none }
+  command = Command { sender, action, received_at: Clock.now() }
+  state_machine.execute(Engine, command) catch error.Error(failure) { fail report(failure) }
+}
+
+fn ask(sender: Member, topic: Topic) -> Answer fails Refusal {
+  query = Query { sender, topic, received_at: Clock.now() }
+  state_machine.look_up(Engine, query) catch failure { fail report(failure) }
+}
+
+// Logs a failure of the disk or of memory, and returns what to tell the client.
+fn report(failure: error.Error) -> Refusal {
+  Log.line("can't use the contest's data: {failure}")
+  if failure.had_no_effect() { :unavailable } else { :unsure }
+}
+
 // The listener calls this whenever a connection ends, unless handle_connection returned normally.
 pub fn send_goodbye(socket: net.Conn, reason: listener.EndReason) {
-  farewell = match reason {
-    :full => "bye: the server is full, so try again later\n"
-    :draining => "bye: the server is stopping\n"
-    :idle => "bye: you were idle for too long\n"
-    :too_long => "bye: that line was too long\n"
+  explanation = match reason {
+    :full => "the server is full, so try again later"
+    :draining => "the server is stopping"
+    :idle => "you were idle for too long"
+    :too_long => "that line was too long"
     :stopped(_) | :closed | :aborted => return
   }
 
-  _ = Net.write(socket, farewell)
+  _ = Net.write(socket, replies.to_goodbye(explanation))
 }

@@ -1,5 +1,6 @@
 // These tests run the real main on a simulated network, disk and clock. Each begins on 2027-03-01,
 // just after 09:00 UTC.
+import tasks
 import server/scenarios {
   checkpoint, power_loss, send_sigterm, set_disk_fault, start, wait, write_bytes, write_file,
 }
@@ -330,9 +331,90 @@ test "a change to the club's list applies to connections that are already open" 
   })
 }
 
-test "a shutdown doesn't wait for an idle client" {
+// Like `send`, for when a fault may have ended the connection. The reply may then be empty.
+fn was_accepted(name: Str, line: Str) -> Bool { send(name, line).starts_with("ok") }
+
+test "whatever fails, no acknowledged guess or reading is lost" {
   with_server(() => {
-    expect send("ann", "readings") == "ok 0 readings"
+    open_entries()
+    expect send("ann", "guess 600 2027-04-01").starts_with("ok")
+    (has_guessed, has_added) = simulate(
+      () => tasks.all(
+        () => was_accepted("ann", "guess 700 2027-04-02"),
+        () => was_accepted("olga", "add 410 2027-02-01"),
+      )
+    )
+
+    power_loss()
+    restart()
+    guess = send("ann", "mine")
+    expect guess == "ok your guess is 700.0 mm on 2027-04-02"
+      or (not has_guessed and guess == "ok your guess is 600.0 mm on 2027-04-01")
+    readings = send("ann", "readings")
+    expect readings == "  410.0 mm on 2027-02-01\nok 1 reading"
+      or (not has_added and readings == "ok 0 readings")
+  })
+}
+
+test "whatever fails, guesses that were revealed don't go back to being open to change" {
+  with_server(() => {
+    open_entries()
+    add_peak_and_melt(6)
+    (_, were_revealed) = simulate(
+      () => tasks.all(
+        () => was_accepted("olga", "add 680 2027-02-17"),
+        () => was_accepted("ann", "results"),
+      )
+    )
+
+    power_loss()
+    restart()
+    if were_revealed {
+      expect send("ann", "guess 800 2027-02-10").starts_with("error finished:")
+    }
+  })
+}
+
+test "guesses that race each other and the confirmation are ranked just if they're accepted" {
+  with_server(() => {
+    open_entries()
+    add_peak_and_melt(6)
+    log_in("ann's phone", "ann")
+    requests = [
+      ("ann", "guess 700 2027-02-10"),
+      ("olga", "add 680 2027-02-17"),
+      ("ann's phone", "guess 750 2027-02-10"),
+      ("bo", "guess 790 2027-02-10"),
+    ]
+    accepted =
+      simulate(only: [], () => tasks.map(requests, ((from, line)) => was_accepted(from, line)))
+    results = send("cy", "results")
+    expect accepted[1]
+    expect results.count("ann guessed") == if accepted[0] or accepted[2] { 1 } else { 0 }
+    expect results.contains("bo guessed") == accepted[3]
+  })
+}
+
+test "a watcher hears each reading once and in order, while busy with other commands" {
+  with_server(() => {
+    expect send("ann", "watch").starts_with("ok")
+    (_, heard) = simulate(
+      only: [],
+      () => tasks.all(
+        () => send("olga", "add 1 2027-02-01\nadd 2 2027-02-02\nadd 3 2027-02-03"),
+        () => send("ann", "mine\nwatch\nmine"),
+      ),
+    )
+
+    all_heard = "{heard}\n{receive("ann")}"
+    news = all_heard.lines().filter_map(line => line.strip_prefix("news added ")?.first_bytes(3))
+    expect news == ["1.0", "2.0", "3.0"]
+  })
+}
+
+test "a shutdown doesn't wait for idle clients or watchers" {
+  with_server(() => {
+    expect send("ann", "watch").starts_with("ok")
     since = checkpoint()
     send_sigterm()
     expect since.exit_codes() == [0]

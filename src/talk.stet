@@ -17,6 +17,8 @@ pub const options: listener.Options = listener.Options {
   request_read_timeout: 2m,
   shutdown_timeout: 4s,
   files_per_connection: 0,
+  // This lasts until sign-in, so that strangers can't crowd out members.
+  evict_when_full: :any_idle,
 }
 
 type Session { token: Text? = none, watch: Watch? = none, is_over: Bool = false }
@@ -37,6 +39,7 @@ pub fn handle_connection(edit connection: listener.Connection) {
       connection.send(news)
     }
 
+    if session.token is not none { connection.evict_when_full = :never }
     if session.watch is not none { connection.idle_timeout = forever }  // Readings are a day apart.
     connection.mark_idle()  // A shutdown doesn't wait for a connection that is between requests.
     line =

@@ -62,7 +62,8 @@ pub fn Contest.execute(edit self, command: Command) -> Answer fails Refusal {
       and @entry_period.deadline == old @entry_period.deadline
   }
 
-  // A command changes nobody's guess but its sender's.
+  // A command changes nobody's guess but its sender's, and only if it's an accepted guess.
+  claim if fails or command.action is not :submit_guess(_) { identical(@guesses, old @guesses) }
   claim every name: Text {
     name == command.sender.name or @guesses.held_by(name) == (old @guesses).held_by(name)
   }
@@ -137,6 +138,12 @@ fn Contest.status(self, now: Moment) -> Status {
 
 fn Contest.results(self) -> Results? {
   claim (result is not none) == pillow.rule_holds(@pillow.readings)
+
+  // Nobody is ranked against a depth that the season went past.
+  claim if result is some(results) {
+    @pillow.readings.has(results.peak)
+      and every reading in @pillow.readings { reading.depth <= results.peak.depth }
+  }
 
   confirmed = try @pillow.confirmed()
   Results { peak: confirmed.peak, standings: @guesses.rank(confirmed) }

@@ -16,3 +16,18 @@
 4. The results show every guess. The closest depth wins, then the closest date, and then the earlier submission.
 5. A guess or a reading that the server has acknowledged is never lost, whatever restarts it.
 6. Only the operator can change the readings or the deadline.
+
+## Other rules
+- No guess is accepted until the operator sets a deadline, and one that arrives exactly at the deadline is late.
+- The operator can move the deadline to any future time, until it passes. Once a guess or an operator's command has arrived after it, setting the server's clock back doesn't reopen the entries.
+- A peak that's confirmed before the deadline closes the entries.
+- Sending the same guess again keeps its place in a tie.
+- An operator can't guess, and sees no more of the guesses than a player does. A name is an operator's if any of its lines in the members' file has role 1.
+- A guess belongs to a name, as it's spelled in the members' file. It survives a new token, and is still ranked if the name is taken off the list.
+- Readings are added in order of date, for days that have begun in some time zone. To mend an earlier day or fill a gap, retract back to it and add the later days again.
+- The reading that confirms the peak can't be retracted, since the guesses are out. No more readings are taken after it.
+- A depth is from 0 to 99,999.9 mm. A finer one is refused and not rounded, and so is a negative one from a drifting sensor.
+- A season holds at most 10,000 readings, and a line at most 1,024 bytes.
+- Any error before sign-in closes the connection, and so does the next use of a token that's been taken off the list.
+- A connection that's idle for ten minutes is closed, unless it's watching. A watcher who reconnects catches up with `readings`.
+- After `error unsure`, a change may or may not have been saved. It's safe to send it again.

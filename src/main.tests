@@ -331,7 +331,7 @@ test "a change to the club's list applies to connections that are already open" 
   })
 }
 
-// Like `send`, for when a fault may have ended the connection. The reply may then be empty.
+// This is also false if a fault ended the connection before the reply.
 fn was_accepted(name: Str, line: Str) -> Bool { send(name, line).starts_with("ok") }
 
 test "whatever fails, no acknowledged guess or reading is lost" {

@@ -13,8 +13,8 @@ pub data Estimate { depth: Depth, date: Date }
 // An estimate is sealed as soon as it's parsed, so the code that carries it can't print it.
 pub type Guess { hidden: Hidden<Estimate> }
 
-// A guess is saved as its estimate. Careful: that unseals it, so only the state machine should
-// call this or encode a guess.
+// A guess is saved as its estimate. That unseals it, so a claim in main.stet lets only the state
+// machine call this or encode a guess.
 pub Guess is StandIn {
   fn stand_in(self) -> Estimate { @open() }
   fn from_stand_in(take estimate: Estimate) -> Guess? { Guess.new(estimate) }

@@ -2,14 +2,20 @@
 //
 // Runs one season's contest to guess a snow pillow's peak. README.md lists the commands.
 import cli
+import error
 import net
 import system
 import server/config
 import server/listener
 import server/state_machine
 import ./bell { Bell }
-import ./contest { Contest, Engine }
+import ./contest { Answer, Command, Contest, Engine, Query }
+import ./guesses { Guess }
+import ./refusal { Refusal }
 import ./talk
+
+// A guess's stand-in is unsealed, so nothing may ask for it, or encode a guess, except to save it.
+claim never uses Guess.stand_in except [run_engine]
 
 data Options is cli.Cli {
   listen: net.Address,  // where clients connect
@@ -27,15 +33,24 @@ fn main() {
   with Engine = state_machine.new(),
       Bell = bell.new(),
       config.LiveTokens = config.LiveTokensState.new(tokens) {
-    state_machine.run(
-      Engine,
+    run_engine(
       folder,
-      Contest.new,
       execute: (contest, command) => contest.execute(command),
       look_up: (contest, query) => contest.look_up(query),
       serve: () => serve(options.listen, members),
     )
   }
+}
+
+// The claim above lets off all that this does, apart from the functions that it's passed. So keep
+// the contest's own code out of it.
+fn run_engine(
+  folder: Path,
+  execute: pure fn(edit Contest, Command) -> Answer fails Refusal uses nothing,
+  look_up: pure fn(Contest, Query) -> Answer uses nothing,
+  serve: concurrent fn() fails error.Error,
+) {
+  state_machine.run(Engine, folder, Contest.new, execute: execute, look_up: look_up, serve: serve)
 }
 
 fn serve(address: net.Address, members: Path) {

@@ -18,7 +18,7 @@ const members = """
   """
 
 // Starts the server, with each member signed in on a connection of that name.
-fn with_server(scene: fn()) {
+pub fn with_server(scene: fn()) {
   settings = ["--listen", "127.0.0.1:8090", "--members", "members.txt"]
   scenarios.run(main, settings: settings, files: [("members.txt", members)], () => {
     log_everyone_in()
@@ -35,11 +35,11 @@ fn log_in(connection: Str, name: Str) {
   expect send(connection, "login token-that-is-for-{name}").starts_with("ok signed in as {name} ")
 }
 
-fn connect(connection: Str) {
+pub fn connect(connection: Str) {
   expect receive(connection) == "Guess the peak snowpack! Begin with: login TOKEN"
 }
 
-fn restart() {
+pub fn restart() {
   start([])
   for name in names { scenarios.close(name) }
   log_everyone_in()
@@ -50,7 +50,7 @@ fn receive(connection: Str) -> Text {
 }
 
 // Sends a line on the named connection, which stays open, and returns what arrives.
-fn send(connection: Str, line: Str) -> Text {
+pub fn send(connection: Str, line: Str) -> Text {
   write_bytes(connection, "{line}\n", 10s).bytes().utf8_lossy().trim_end()
 }
 
@@ -139,7 +139,7 @@ test "the operator can move the deadline until it passes" {
   })
 }
 
-fn open_entries() {
+pub fn open_entries() {
   expect send("olga", "deadline 2027-03-02T09:00:00Z").starts_with("ok")
 }
 

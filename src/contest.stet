@@ -92,6 +92,11 @@ pub fn Contest.execute(edit self, command: Command) -> Answer fails Refusal {
         and not (is_late or old @entry_period.has_ended or pillow.rule_holds(old @pillow.readings)))
   }
 
+  // The count of low days that's announced with a reading is the true one.
+  claim if succeeds and result is :announced(:added(_, progress)) {
+    pillow.is_true_progress(@pillow.readings, progress)
+  }
+
   now = command.received_at
   @entry_period.end_if_due(now)  // This is kept even if the command is refused.
   check_role(command.sender.role, command.action)
@@ -121,6 +126,16 @@ fn Contest.announce(edit self, news: News) -> Answer {
 }
 
 pub fn Contest.look_up(self, query: Query) -> Answer {
+  // The count of low days that members see is the true one.
+  claim if query.topic is :status {
+    result is :status(status)
+      and status.latest == @pillow.readings.last()
+      and (status.progress is none) == @pillow.readings.is_empty()
+      and if status.progress is some(progress) {
+        pillow.is_true_progress(@pillow.readings, progress)
+      }
+  }
+
   match query.topic {
     :own_guess => :own_guess(@guesses.held_by(query.sender.name))
     :status => :status(@status(query.received_at))

@@ -40,7 +40,29 @@ pub spec fn rule_holds(readings: [Reading]) -> Bool {
   }
 }
 
-pub spec fn is_first_maximum(readings: [Reading], top: Int) -> Bool {
+// Whether the last `days` readings are of days in a row, each at least 15% below `high`.
+spec fn ends_in_low_days(readings: [Reading], high: Depth, days: Int) -> Bool {
+  count = readings.size
+  0 <= days <= count and every i in count - days..count {
+    fall = high.units - readings[i].depth.units
+    fall > 0
+      and 100 * fall >= 15 * high.units
+      and readings[count - 1].date.day_number() - readings[i].date.day_number() == count - 1 - i
+  }
+}
+
+// The high is the first day that read the maximum, and the count is the whole run of low days.
+pub spec fn is_true_progress(readings: [Reading], progress: Progress) -> Bool {
+  is_first_high(readings, progress.high)
+    and ends_in_low_days(readings, progress.high.depth, progress.low_days)
+    and not ends_in_low_days(readings, progress.high.depth, progress.low_days + 1)
+}
+
+pub spec fn is_first_high(readings: [Reading], high: Reading) -> Bool {
+  any top in 0..readings.size { is_first_maximum(readings, top) and high == readings[top] }
+}
+
+spec fn is_first_maximum(readings: [Reading], top: Int) -> Bool {
   0 <= top < readings.size
     and every i in 0..top { readings[i].depth < readings[top].depth }
     and every i in top..readings.size { readings[i].depth <= readings[top].depth }
@@ -78,11 +100,7 @@ pub fn Pillow.retract(edit self, date: time.Date) -> Reading fails Refusal {
 
 pub fn Pillow.confirmed(self) -> Confirmed? {
   claim (result is not none) == rule_holds(@readings)
-  claim if result is some(confirmed) {
-    any top in 0..@readings.size {
-      is_first_maximum(@readings, top) and confirmed.peak == @readings[top]
-    }
-  }
+  claim if result is some(confirmed) { is_first_high(@readings, confirmed.peak) }
 
   // Nobody loses to a snowpack that's still growing: each of the last seven days read lower.
   claim if result is some(confirmed) {
@@ -95,6 +113,18 @@ pub fn Pillow.confirmed(self) -> Confirmed? {
 
 // Returns none until there's a reading.
 pub fn Pillow.progress(self) -> Progress? {
+  claim (result is none) == @readings.is_empty()
+  claim if result is some(progress) { is_true_progress(@readings, progress) }
+
+  // Members are told that the peak is confirmed when the count reaches seven, so that can't be a
+  // false alarm, or come late.
+  claim if result is some(progress) { (progress.low_days >= 7) == rule_holds(@readings) }
+
+  // A new high, or one that's equaled, cancels any count.
+  claim if result is some(progress) and @readings.last()?.depth == progress.high.depth {
+    progress.low_days == 0
+  }
+
   high = @readings[try find_high(@readings)]
   Progress { high, low_days: count_low_days(@readings, high.depth) }
 }

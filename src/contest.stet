@@ -136,6 +136,12 @@ pub fn Contest.look_up(self, query: Query) -> Answer {
       }
   }
 
+  claim if query.topic is :results {
+    result is :results(shown)
+      and (shown is not none) == pillow.rule_holds(@pillow.readings)
+      and if shown is some(results) { @has_results(results) }
+  }
+
   match query.topic {
     :own_guess => :own_guess(@guesses.held_by(query.sender.name))
     :status => :status(@status(query.received_at))
@@ -153,6 +159,7 @@ fn Contest.status(self, now: Moment) -> Status {
 
 fn Contest.results(self) -> Results? {
   claim (result is not none) == pillow.rule_holds(@pillow.readings)
+  claim if result is some(results) { @has_results(results) }
 
   // Nobody is ranked against a depth that the season went past.
   claim if result is some(results) {
@@ -160,8 +167,25 @@ fn Contest.results(self) -> Results? {
       and every reading in @pillow.readings { reading.depth <= results.peak.depth }
   }
 
+  // Nobody who guessed is left out, or sees the win go to a depth that's further from the peak.
+  claim if result is some(results) {
+    every name: Text {
+      if @guesses.held_by(name) is some(guess) {
+        any standing in results.standings { standing.name == name and standing.guess == guess }
+          and (results.standings[0].guess.depth.units - results.peak.depth.units).abs()
+            <= (guess.depth.units - results.peak.depth.units).abs()
+      }
+    }
+  }
+
   confirmed = try @pillow.confirmed()
   Results { peak: confirmed.peak, standings: @guesses.rank(confirmed) }
+}
+
+// The peak is the first day that read the maximum, and the standings rank every guess against it.
+spec fn Contest.has_results(self, results: Results) -> Bool {
+  pillow.is_first_high(@pillow.readings, results.peak)
+    and @guesses.is_ranked_by(results.standings, results.peak)
 }
 
 fn check_role(role: Role, action: Action) fails Refusal {

@@ -66,20 +66,7 @@ pub data Standing {
 
 // Unseals every guess, and lists them from best to worst.
 pub fn Guesses.rank(self, confirmed: Confirmed) -> List<Standing> {
-  // Every guess is listed once, as it was submitted.
-  claim result.size == @by_name.size
-  claim every name, entry in @by_name {
-    any standing in result {
-      standing.name == name
-        and standing.guess == entry.guess.open()
-        and standing.submission == entry.submission
-    }
-  }
-
-  claim every standing in result { has_true_errors(standing, confirmed.peak) }
-  claim every i in 0..result.size {
-    every j in 0..i { not beats(result[i], result[j]) }
-  }
+  claim @is_ranked_by(result, confirmed.peak)
 
   var standings = @by_name.map((name, entry) => score(name, entry, confirmed.peak))
   standings.sort_by(
@@ -97,6 +84,23 @@ fn score(name: Str, entry: Entry, peak: Reading) -> Standing {
     depth_error: (guess.depth - peak.depth).abs(),
     days_off: time.days_between(peak.date, guess.date).abs(),
   }
+}
+
+// Every guess is listed once, as it was submitted, with its true errors and below none that it
+// beats.
+pub spec fn Guesses.is_ranked_by(self, standings: [Standing], peak: Reading) -> Bool {
+  standings.size == @by_name.size
+    and every name, entry in @by_name {
+      any standing in standings {
+        standing.name == name
+          and standing.guess == entry.guess.open()
+          and standing.submission == entry.submission
+      }
+    }
+    and every standing in standings { has_true_errors(standing, peak) }
+    and every i in 0..standings.size {
+      every j in 0..i { not beats(standings[i], standings[j]) }
+    }
 }
 
 spec fn has_true_errors(standing: Standing, peak: Reading) -> Bool {

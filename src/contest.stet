@@ -92,10 +92,56 @@ pub fn Contest.execute(edit self, command: Command) -> Answer fails Refusal {
         and not (is_late or old @entry_period.has_ended or pillow.rule_holds(old @pillow.readings)))
   }
 
-  // The count of low days that's announced with a reading is the true one.
-  claim if succeeds and result is :announced(:added(_, progress)) {
-    pillow.is_true_progress(@pillow.readings, progress)
+  // The operator's valid commands are accepted, and are stored and announced as they were sent.
+  spec before = old @pillow.readings
+  spec may_operate = command.sender.role is :operator and not pillow.rule_holds(before)
+  claim if command.action is :set_deadline(deadline) {
+    succeeds
+      == (may_operate
+        and not (is_late or old @entry_period.has_ended)
+        and deadline > command.received_at)
   }
+
+  claim if succeeds and command.action is :set_deadline(deadline) {
+    @entry_period.deadline == deadline
+      and result is :announced(:deadline_set(told))
+      and told == deadline
+  }
+
+  // No time zone is more than 14 hours ahead of UTC.
+  claim if command.action is :add_reading(reading) {
+    succeeds
+      == (may_operate
+        and before.size < 10_000
+        and every earlier in before { earlier.date < reading.date }
+        and (24 * reading.date.day_number() - 14) * 3_600_000_000 <= command.received_at.micros())
+  }
+
+  claim if succeeds and command.action is :add_reading(reading) {
+    @pillow.readings == before + [reading]
+      and result is :announced(:added(told, progress))
+      and told == reading
+      and pillow.is_true_progress(@pillow.readings, progress)
+  }
+
+  claim if command.action is :retract_reading(date) {
+    succeeds == (may_operate and before.last()?.date == date)
+  }
+
+  claim if succeeds and command.action is :retract_reading(_) {
+    result is :announced(:retracted(told)) and before == @pillow.readings + [told]
+  }
+
+  // Nothing else changes the readings or the deadline, or ends the entries early.
+  claim if fails or command.action is :submit_guess(_) | :set_deadline(_) {
+    @pillow.readings == before
+  }
+
+  claim if fails or command.action is not :set_deadline(_) {
+    @entry_period.deadline == old @entry_period.deadline
+  }
+
+  claim @entry_period.has_ended == (is_late or old @entry_period.has_ended)
 
   now = command.received_at
   @entry_period.end_if_due(now)  // This is kept even if the command is refused.

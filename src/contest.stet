@@ -143,6 +143,13 @@ pub fn Contest.execute(edit self, command: Command) -> Answer fails Refusal {
 
   claim @entry_period.has_ended == (is_late or old @entry_period.has_ended)
 
+  // Watchers are told just what the operator was.
+  claim if succeeds and result is :announced(news) {
+    @news == old @news + [news]
+  } else {
+    @news == old @news
+  }
+
   now = command.received_at
   @entry_period.end_if_due(now)  // This is kept even if the command is refused.
   check_role(command.sender.role, command.action)
@@ -186,6 +193,23 @@ pub fn Contest.look_up(self, query: Query) -> Answer {
     result is :results(shown)
       and (shown is not none) == pillow.rule_holds(@pillow.readings)
       and if shown is some(results) { @has_results(results) }
+  }
+
+  // The status says that the entries are open just when a player's guess would be accepted.
+  claim if result is :status(status) {
+    every deadline: Moment {
+      (status.entries == :open(deadline))
+        == (@entry_period.deadline == deadline
+          and query.received_at < deadline
+          and not (@entry_period.has_ended or pillow.rule_holds(@pillow.readings)))
+    }
+  }
+
+  claim if query.topic is :readings { result is :readings(shown) and shown == @pillow.readings }
+
+  // A watcher is given all the news that it hasn't seen, in order, and no more.
+  claim if query.topic is :news(some(seen)) and seen <= @news.size {
+    result is :news(unseen, total) and @news[..seen] + unseen == @news and total == @news.size
   }
 
   match query.topic {

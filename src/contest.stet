@@ -92,6 +92,22 @@ pub fn Contest.execute(edit self, command: Command) -> Answer fails Refusal {
         and not (is_late or old @entry_period.has_ended or pillow.rule_holds(old @pillow.readings)))
   }
 
+  // In a tie, a new or changed guess comes after all the others. A repeated one keeps its place.
+  claim every name: Text {
+    name == command.sender.name
+      or @guesses.submission_of(name) == (old @guesses).submission_of(name)
+  }
+
+  claim if @guesses.held_by(command.sender.name) == (old @guesses).held_by(command.sender.name) {
+    identical(@guesses, old @guesses)
+  } else {
+    every name: Text {
+      if (old @guesses).submission_of(name) is some(earlier) {
+        @guesses.submission_of(command.sender.name) is some(latest) and earlier < latest
+      }
+    }
+  }
+
   // The operator's valid commands are accepted, and are stored and announced as they were sent.
   spec before = old @pillow.readings
   spec may_operate = command.sender.role is :operator and not pillow.rule_holds(before)

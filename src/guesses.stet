@@ -56,6 +56,8 @@ pub fn Guesses.submit(edit self, name: Str, guess: Guess) {
 // Careful: this unseals the guess, so `name` has to be the member who will be sent it.
 pub fn Guesses.held_by(self, name: Str) -> Estimate? { (try @by_name.get(name)).guess.open() }
 
+pub spec fn Guesses.submission_of(self, name: Str) -> Int? { @by_name.get(name)?.submission }
+
 pub data Standing {
   name: Text,
   guess: Estimate,

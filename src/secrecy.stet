@@ -54,6 +54,30 @@ pub fn commands_keep_secrets(
   proof_only(look_the_same(a, b, viewer) and (not is_own or identical(in_a, in_b)))
 }
 
+// Nor does the reason for a refusal, or the answer to anything but a guess, depend on any guess,
+// even the sender's. `Contest.execute` claims that an accepted guess is just repeated.
+pub fn commands_give_no_hints(
+  edit a: Contest,
+  edit b: Contest,
+  command: Command,
+  other_guess: Guess,
+) -> ProofOnly<Bool> fails nothing {
+  proved require same_but_for_guesses(a, b)
+  claim result
+
+  is_guess = command.action is :submit_guess(_)
+  counterpart = if is_guess {
+    Command { ..command, action: :submit_guess(other_guess) }
+  } else {
+    command
+  }
+
+  in_a = outcome(edit a, command)
+  in_b = outcome(edit b, counterpart)
+  are_accepted_guesses = is_guess and in_a is :answered(_) and in_b is :answered(_)
+  proof_only(same_but_for_guesses(a, b) and (are_accepted_guesses or identical(in_a, in_b)))
+}
+
 type Outcome = answered(Answer) | refused(Refusal)
 
 fn outcome(edit contest: Contest, command: Command) -> Outcome {

@@ -56,6 +56,9 @@ pub fn Contest.new() -> Contest {
 }
 
 pub fn Contest.execute(edit self, command: Command) -> Answer fails Refusal {
+  // A panic here would end the server, and again whenever a restart ran the logged command.
+  claim never panics except [guesses.out_of_numbers]
+
   // No player can change the readings or the deadline.
   claim if command.sender.role is :player {
     @pillow.readings == old @pillow.readings
@@ -195,6 +198,8 @@ fn Contest.announce(edit self, news: News) -> Answer {
 }
 
 pub fn Contest.look_up(self, query: Query) -> Answer {
+  claim never panics
+
   // The count of low days that members see is the true one.
   claim if query.topic is :status {
     result is :status(status)

@@ -49,9 +49,12 @@ pub fn Guesses.submit(edit self, name: Str, guess: Guess) {
   }
 
   if @held_by(name) == guess.open() { return }
-  @submissions += 1
+  @submissions = @submissions.checked_add(1) else out_of_numbers()
   @by_name[name] = Entry { guess, submission: @submissions }
 }
+
+// No season reaches this, so it's the one panic that the contest's rules are allowed.
+fn out_of_numbers() -> never { panic("there have been 2^63 submissions") }
 
 // Careful: this unseals the guess, so `name` has to be the member who will be sent it.
 pub fn Guesses.held_by(self, name: Str) -> Estimate? { (try @by_name.get(name)).guess.open() }

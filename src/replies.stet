@@ -36,6 +36,8 @@ pub fn to_refusal(refusal: Refusal) -> Text { "error {refusal.name}: {refusal.ex
 pub fn to_goodbye(explanation: Str) -> Text { "bye: {explanation}\n" }
 
 pub fn to_answer(answer: Answer) -> Text {
+  claim never panics
+
   match answer {
     :own_guess(some(guess)) => "ok your guess is {guess.depth} mm on {guess.date}\n"
     :own_guess(none) => "ok you haven't guessed\n"

@@ -8,6 +8,8 @@ import ./snow { Depth, Millimetres, Reading }
 pub type Request = login(token: Text) | watch | help | quit | change(Action) | ask(Topic)
 
 pub fn parse(line: [u8]) -> Request fails Refusal {
+  claim never panics
+
   text = line.utf8() else fail Refusal.unknown
   words = text.words().list()
   verb = words.first() else fail Refusal.unknown

@@ -12,10 +12,28 @@ import ./bell { Bell }
 import ./contest { Answer, Command, Contest, Engine, Query }
 import ./guesses { Guess }
 import ./refusal { Refusal }
+import ./roster
 import ./talk
 
 // A guess's stand-in is unsealed, so nothing may ask for it, or encode a guess, except to save it.
 claim never uses Guess.stand_in except [run_engine]
+
+// The contest's claims trust the sender and the time that they're given. So each command and query
+// is sent in the name of the member whose token was just checked, and a command has the clock's
+// time.
+claim before state_machine.execute<Contest, Command>(_, command) inside talk.Session.respond {
+  last roster.identify returned member
+    and command.sender == member
+    and last Clock.now returned now
+    and command.received_at == now
+}
+
+claim before state_machine.look_up<Contest, Command, Query>(_, query) inside talk.Session.respond,
+    talk.Session.fetch_news {
+  last roster.identify returned member and query.sender == member
+}
+
+claim never uses Engine except [talk.change, talk.ask, run_engine]
 
 data Options is cli.Cli {
   listen: net.Address,  // where clients connect

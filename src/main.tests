@@ -45,7 +45,7 @@ pub fn restart() {
   log_everyone_in()
 }
 
-fn receive(connection: Str) -> Text {
+pub fn receive(connection: Str) -> Text {
   write_bytes(connection, "", 1s).bytes().utf8_lossy().trim_end()
 }
 

@@ -1,0 +1,235 @@
+// Plays generated seasons on the real main and on a plain model, which is written from the spec and
+// NOTES.md. This covers what the proofs leave out: parsing, wording, news and restarts.
+import time
+import server/scenarios { kill, move_clock, power_loss }
+import ./main { receive, restart, send, with_server }
+
+with scenarios
+
+// With so few choices, guesses often tie with each other.
+type Player = ann | bo | cy
+type Offset = Int where -1 <= it <= 1
+type Spell = Int where 1 <= it <= 6
+type Weather = snow | hold | near_miss | melt
+type Stop = clean | killed | power_cut
+
+type Step =
+  | guess(Player, depth: Offset, day: Offset)
+  | move_deadline(hours: Offset)
+  | wait_an_hour
+  | add(Weather)
+  | thaw(days: Spell)
+  | miss_a_day
+  | retract
+  | stop(Stop)
+
+type Steps = List<Step> where it.size <= 30
+
+// A reading or a guess. Day 0 is 2026-01-01.
+data Point { tenths: Int, day: Int }
+
+fn millimetres(tenths: Int) -> Text { "{tenths / 10}.{tenths % 10}" }
+
+fn Point.date(self) -> time.Date {
+  time.Date.read("2026-01-01")?.plus_days(@day) else panic("that's a date")
+}
+
+fn Point.typed(self) -> Text { "{millimetres(@tenths)} {@date()}" }
+fn Point.shown(self) -> Text { "{millimetres(@tenths)} mm on {@date()}" }
+
+// The deadline is at half past its hour, so the seconds that the steps take don't matter.
+type Model {
+  readings: List<Point> = [],
+  guesses: List<(Player, Point)> = [],  // in order of submission
+  next_day: Int = 0,
+  hour: Int = 9,
+  deadline_hour: Int = 10,
+}
+
+fn deadline_at(hour: Int) -> Text {
+  "2027-03-{(1 + hour / 24).zero_pad(2)}T{(hour % 24).zero_pad(2)}:30:00Z"
+}
+
+fn Model.high(self) -> Point {
+  var high = @readings.first() else Point { tenths: 1000, day: 0 }
+  for reading in @readings {
+    if reading.tenths > high.tenths { high = reading }
+  }
+
+  high
+}
+
+fn Model.low_days(self) -> Int {
+  var days = 0, previous_day = -1
+  for reading in @readings {
+    if reading.day != previous_day + 1 { days = 0 }
+    days = if reading.tenths * 20 <= @high().tenths * 17 { days + 1 } else { 0 }
+    previous_day = reading.day
+  }
+
+  days
+}
+
+fn Model.is_over(self) -> Bool { @low_days() == 7 }
+fn Model.is_late(self) -> Bool { @hour > @deadline_hour }
+
+fn Model.progress(self) -> Text {
+  if @readings.is_empty() { return "there are no readings yet" }
+  if @is_over() { return "the peak is confirmed at {@high().shown()}" }
+  "the high is {@high().shown()}, with {@low_days()} of 7 low days"
+}
+
+fn Model.status(self) -> Text {
+  entries = if @is_over() or @is_late() {
+    "have closed"
+  } else {
+    "close at {deadline_at(@deadline_hour)}"
+  }
+
+  latest = @readings.last().map(last => "  the latest reading is {last.shown()}\n") else ""
+  "  entries {entries}\n{latest}ok {@progress()}"
+}
+
+fn Model.results(self) -> Text {
+  if not @is_over() {
+    return "error unconfirmed: the guesses stay hidden until the peak is confirmed"
+  }
+
+  peak = @high()
+  var text = ""
+
+  // The sort is stable, so a tie stays in order of submission.
+  ranked = @guesses.sorted_by(((_, guess)) => errors(guess, peak))
+  for at, (player, guess) in ranked {
+    (tenths, days) = errors(guess, peak)
+    text.add("  {at + 1}. {player.name} guessed {guess.shown()}, ")
+    text.add("off by {millimetres(tenths)} mm and {days.with_noun("day", "days")}\n")
+  }
+
+  "{text}ok {ranked.size.with_noun("guess", "guesses")}, ranked against the peak of {peak.shown()}"
+}
+
+fn errors(guess: Point, peak: Point) -> (Int, Int) {
+  ((guess.tenths - peak.tenths).abs(), (guess.day - peak.day).abs())
+}
+
+fn expect_refused(name: Str, line: Str, reason: Str) {
+  expect send(name, line).starts_with("error {reason}:")
+}
+
+// Di is watching.
+fn expect_announced(line: Str, news: Str) {
+  expect send("olga", line) == "ok {news}"
+  expect receive("di") == "news {news}"
+}
+
+fn Model.guess(edit self, player: Player, guess: Point) {
+  line = "guess {guess.typed()}"
+  if @is_over() { return expect_refused(player.name, line, "finished") }
+  if @is_late() { return expect_refused(player.name, line, "closed") }
+  expect send(player.name, line) == "ok your guess is {guess.shown()}"
+  if @guesses.has((player, guess)) { return }
+  @guesses.retain(((holder, _)) => holder != player)
+  @guesses.push((player, guess))
+}
+
+fn Model.set_deadline(edit self, hour: Int) {
+  line = "deadline {deadline_at(hour)}"
+  if @is_over() { return expect_refused("olga", line, "finished") }
+  if @is_late() { return expect_refused("olga", line, "closed") }
+  if hour < @hour { return expect_refused("olga", line, "past") }
+  @deadline_hour = hour
+  expect_announced(line, "entries close at {deadline_at(hour)}")
+}
+
+fn Model.add(edit self, weather: Weather) {
+  high = @high().tenths
+  tenths = match weather {
+    :snow => high + 1
+    :hold => high
+    :near_miss => high * 17 / 20 + 1
+    :melt => high * 17 / 20
+  }
+
+  reading = Point { tenths, day: @next_day }
+  line = "add {reading.typed()}"
+  if @is_over() { return expect_refused("olga", line, "finished") }
+  @readings.push(reading)
+  @next_day += 1
+  expect_announced(line, "added {reading.shown()}; {@progress()}")
+}
+
+fn Model.retract(edit self) {
+  latest = @readings.last() else return expect_refused("olga", "retract 2026-01-01", "not_latest")
+  line = "retract {latest.date()}"
+  if @is_over() { return expect_refused("olga", line, "finished") }
+  _ = @readings.pop()
+  @next_day = latest.day
+  expect_announced(line, "retracted {latest.shown()}")
+}
+
+fn Model.take_step(edit self, step: Step) {
+  match step {
+    :guess(player, depth, day) => {
+      @guess(player, Point { tenths: @high().tenths + depth, day: @high().day + day })
+    }
+    :move_deadline(hours) => @set_deadline(@hour + hours)
+    :wait_an_hour => {
+      move_clock(1h)
+      @hour += 1
+    }
+    :add(weather) => @add(weather)
+    :thaw(days) => for _ in 0..days { @add(:melt) }
+    :miss_a_day => @next_day += 1
+    :retract => @retract()
+    :stop(how) => {
+      if how is :killed { kill() } else if how is :power_cut { power_loss() }
+      restart()
+      expect send("di", "watch") == "ok watching for news"
+    }
+  }
+}
+
+fn Model.compare(self) {
+  expect send("di", "status") == @status()
+  expect send("di", "results") == @results()
+  for player in Player.all {
+    guess = @guesses.first_where(((holder, _)) => holder == player)?.1
+    expect send(player.name, "mine")
+      == (guess.map(held => "ok your guess is {held.shown()}") else "ok you haven't guessed")
+  }
+}
+
+fn play(steps: [Step]) {
+  with_server(() => {
+    var model = Model {}
+    expect send("di", "watch") == "ok watching for news"
+    model.set_deadline(10)
+    for step in steps {
+      model.take_step(step)
+      model.compare()
+    }
+
+    // Every season is played to its end, so that its ranking is compared.
+    while not model.is_over() { model.add(:melt) }
+    model.compare()
+    listed = model.readings.map(reading => "  {reading.shown()}\n").join("")
+    expect send("ann", "readings") == "{listed}ok {model.readings.size} readings"
+  })
+}
+
+test "the server agrees with a plain model of a season" (steps: Steps) { play(steps) }
+
+test "the order of tied guesses outlasts any kind of stop" {
+  stop = Step.stop(each(Stop.all))
+  play([
+    :guess(:ann, 1, 1),
+    :guess(:cy, 0, 0),
+    stop,
+    :guess(:bo, 0, 0),
+    stop,
+    :guess(:ann, 0, 0),
+    :guess(:cy, 0, 0),
+    stop,
+  ])
+}

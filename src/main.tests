@@ -436,6 +436,20 @@ test "whatever fails, no acknowledged guess or reading is lost" {
   })
 }
 
+test "whatever fails, a change that's sent again is made once, and `unavailable` made none" {
+  with_server(() => {
+    add_peak_and_melt(2)
+    (line, readings_after) = each(("add 680 2027-02-13", 4), ("retract 2027-02-12", 2))
+    first_reply = simulate(() => send("olga", line))
+    power_loss()
+    restart()
+    was_made_again = was_accepted("olga", line)
+    if first_reply.starts_with("ok") { expect not was_made_again }
+    if first_reply.starts_with("error unavailable:") { expect was_made_again }
+    expect send("ann", "readings").ends_with("ok {readings_after} readings")
+  })
+}
+
 test "whatever fails, guesses that were revealed don't go back to being open to change" {
   with_server(() => {
     open_entries()

@@ -324,6 +324,15 @@ test "a member can carry on after a typo or a blank line, until quitting" {
   })
 }
 
+test "a line may be 1,024 bytes long, and a member may be idle for just under ten minutes" {
+  with_server(() => {
+    wait(9m + 50s)
+    expect send("ann", "readings".pad_end(1024)) == "ok 0 readings"
+    wait(20s)
+    expect receive("bo") == "bye: you were idle for too long"
+  })
+}
+
 test "a change to the club's list applies to connections that are already open" {
   with_server(() => {
     list_members("olga 0 token-that-is-for-olga\ned 0 token-that-is-for-ed\n")

@@ -1,5 +1,5 @@
 #!/usr/bin/env python3
-"""Crowds a small server with connections. A member can still get in, and a watcher stays on."""
+"""Crowds a small server with connections. Whatever they do, the other members can still play."""
 import contextlib
 import multiprocessing
 import os
@@ -11,6 +11,19 @@ import time
 
 FILE_LIMIT = 256
 MEMBERS = {"olga": 1, "ann": 0, "bo": 0}
+
+# The ways to hold on to a connection: what's sent at first, and then ten times a second.
+HABITS = {
+    "says nothing": ("", ""),
+    "goes idle": ("help\n", ""),
+    "watches": ("watch\n", ""),
+    "sends blank lines": ("\n", "\n"),
+    "asks for help": ("help\n", "help\n"),
+    "never ends its line": ("h", "h"),
+    "never reads its replies": ("help\n" * 1000, ""),
+    "talks on after quitting": ("quit\n", "x"),
+    "talks on after too long a line": ("x" * 2000, "x"),
+}
 
 
 @contextlib.contextmanager
@@ -36,7 +49,13 @@ def small_server():
 
 class Client:
     def __init__(self, port):
-        self.socket = socket.create_connection(("127.0.0.1", port), timeout=60)
+        self.socket = socket.socket()
+        self.socket.settimeout(60)
+
+        # With small buffers, the server soon has to wait for a client that doesn't read.
+        self.socket.setsockopt(socket.SOL_SOCKET, socket.SO_RCVBUF, 4096)
+        self.socket.setsockopt(socket.IPPROTO_TCP, socket.TCP_MAXSEG, 536)
+        self.socket.connect(("127.0.0.1", port))
         self.lines = self.socket.makefile()
         self.was_let_in = self.lines.readline().startswith("Guess the peak")
 
@@ -56,35 +75,42 @@ def log_in(port, name):
     return client
 
 
-def try_crowd(opening, habit):
-    """Each of the crowd's connections sends `opening`, and then `habit` every second."""
+def gather_crowd(port, name, habit):
+    """Opens all the connections that it can. With no name, they're a stranger's."""
+    crowd = []
+    while len(crowd) < FILE_LIMIT and (client := Client(port)).was_let_in:
+        if name:
+            client.ask(f"login token-that-is-for-{name}")
+        client.socket.setblocking(False)
+        client.send(HABITS[habit][0])
+        crowd.append(client)
+    return crowd
+
+
+def no_crowd_keeps_a_member_out(name, habit):
     with small_server() as port:
         watcher = log_in(port, "ann")
         assert watcher.ask("watch").startswith("ok")
 
-        crowd = []
-        while len(crowd) < FILE_LIMIT and (client := Client(port)).was_let_in:
-            client.ask(opening)
-            crowd.append(client)
-
-        for _ in range(11):  # The listener only evicts a client that has been idle for 5 to 10 s.
+        crowd = gather_crowd(port, name, habit)
+        for _ in range(30):
             for client in crowd:
-                client.send(habit)
-            time.sleep(1)
+                client.send(HABITS[habit][1])
+            time.sleep(0.1)
 
         assert log_in(port, "olga").ask("add 410 2020-02-01").startswith("ok")
-        assert watcher.lines.readline().startswith("news added 410.0 mm")
+        assert watcher.lines.readline().startswith("news added 410.0 mm"), "a watcher was cut off"
 
 
-def find_fault(crowd):
+def find_fault(check, *arguments):
     try:
-        try_crowd(*crowd)
+        check(*arguments)
     except AssertionError as fault:
-        return f"{crowd}: {fault!r}"
+        return f"{check.__name__}{arguments}: {fault!r}"
 
 
 if __name__ == "__main__":
-    crowds = [("help", ""), ("help", "\n"), ("login token-that-is-for-bo\nwatch", "")]
-    with multiprocessing.Pool(len(crowds)) as pool:
-        faults = [fault for fault in pool.map(find_fault, crowds) if fault]
+    cases = [(no_crowd_keeps_a_member_out, name, habit) for name in [None, "bo"] for habit in HABITS]
+    with multiprocessing.Pool(6) as pool:
+        faults = [fault for fault in pool.starmap(find_fault, cases, chunksize=1) if fault]
     assert not faults, "\n".join(faults)

@@ -29,5 +29,6 @@
 - A depth is from 0 to 99,999.9 mm. A finer one is refused and not rounded, and so is a negative one from a drifting sensor.
 - A season holds at most 10,000 readings, and a line at most 1,024 bytes.
 - Any error before sign-in closes the connection, and so does the next use of a token that's been taken off the list.
+- A member may have ten connections open, and clients who haven't signed in may have half of the server's between them. One more closes the oldest of theirs, with a `bye`.
 - A connection that's idle for ten minutes is closed, unless it's watching. A watcher who reconnects catches up with `readings`.
 - After `error unsure`, a change may or may not have been saved. It's safe to send it again.

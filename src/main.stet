@@ -12,6 +12,7 @@ import ./bell { Bell }
 import ./contest { Answer, Command, Contest, Engine, Query }
 import ./guesses { Guess }
 import ./refusal { Refusal }
+import ./room { Room }
 import ./roster
 import ./talk
 
@@ -50,6 +51,7 @@ fn main() {
   config.reserve_port(options.listen.host, options.listen.port)
   with Engine = state_machine.new(),
       Bell = bell.new(),
+      Room = room.new(talk.options.effective_max_connections()),
       config.LiveTokens = config.LiveTokensState.new(tokens) {
     run_engine(
       folder,

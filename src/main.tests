@@ -333,6 +333,44 @@ test "a line may be 1,024 bytes long, and a member may be idle for just under te
   })
 }
 
+test "a member's eleventh connection takes the place of the oldest, and of nobody else's" {
+  with_server(() => {
+    expect send("ann", "watch").starts_with("ok")
+    for i in 2..=10 { log_in("ann {i}", "ann") }
+
+    // Signing in again, or after another connection has ended, takes no more room.
+    expect send("ann 10", "login token-that-is-for-ann").starts_with("ok")
+    scenarios.close("ann 9")
+    log_in("ann 9", "ann")
+    expect receive("ann") == ""
+
+    log_in("ann 11", "ann")
+    goodbye = write_bytes("ann", "", 1s)
+    expect goodbye.bytes() == "bye: a newer connection took this one's place\n".bytes
+    expect goodbye.is_closed()
+    for i in 2..=11 { expect send("ann {i}", "mine") == "ok you haven't guessed" }
+    expect send("olga", "mine") == "ok you haven't guessed"
+  })
+}
+
+test "of a member's connections that sign in at once, ten stay" {
+  with_server(() => {
+    open_entries()
+    for i in 0..12 { connect("ann {i}") }
+    heard = simulate(
+      only: [],
+      () => tasks.map_index(
+        12,
+        i => send("ann {i}", "login token-that-is-for-ann\nguess 7 2027-04-01"),
+      ),
+    )
+
+    expect heard.any(reply => reply.contains("ok your guess"))
+    still_open = List.filled_by(12, i => send("ann {i}", "mine"))
+    expect still_open.count(reply => reply == "ok your guess is 7.0 mm on 2027-04-01") == 10
+  })
+}
+
 test "a change to the club's list applies to connections that are already open" {
   with_server(() => {
     list_members("olga 0 token-that-is-for-olga\ned 0 token-that-is-for-ed\n")

@@ -1,6 +1,7 @@
 // Handles one connection. A reply is only sent once all that it reports is on disk.
 import error
 import net
+import tasks
 import server/listener
 import server/state_machine
 import ./bell { Bell }
@@ -8,6 +9,7 @@ import ./contest { Action, Answer, Command, Engine, Query, Topic }
 import ./refusal { Refusal }
 import ./replies
 import ./requests { Request }
+import ./room { Room, SeatId }
 import ./roster { Member }
 
 const max_line_size = 1024
@@ -17,17 +19,36 @@ pub const options: listener.Options = listener.Options {
   request_read_timeout: 2m,
   shutdown_timeout: 4s,
   files_per_connection: 0,
-  // This lasts until sign-in, so that strangers can't crowd out members.
+  // A client that talks on after its session has ended keeps a connection for four times this long.
+  close_wait: 250ms,
+  // This lasts until sign-in, so that idle strangers give way when the server is full.
   evict_when_full: :any_idle,
 }
 
-type Session { token: Text? = none, watch: Watch? = none, is_over: Bool = false }
+type Session { seat: SeatId, token: Text? = none, watch: Watch? = none, is_over: Bool = false }
 
 // How much news a watcher has been sent, and how often the bell had rung when that was fetched.
 type Watch { seen: Size, rings: Int }
 
 pub fn handle_connection(edit connection: listener.Connection) {
-  var session = Session {}
+  ticket = room.enter()
+  seat = ticket.seat
+
+  // Losing the seat ends any wait, even one for a client that has stopped reading.
+  tasks.cancel_when(
+    () => converse(edit connection, seat),
+    () => room.wait_until_unseated(seat),
+  ) catch reason {
+    if Room.is_seated(seat) { fail reason }
+    tasks.limit_waits(250ms, () => {
+      connection.send(replies.to_goodbye("a newer connection took this one's place"))
+      connection.flush()
+    })
+  }
+}
+
+fn converse(edit connection: listener.Connection, seat: SeatId) {
+  var session = Session { seat }
   connection.send(replies.greeting)
   while not session.is_over {
     if session.may_have_news() {
@@ -59,6 +80,7 @@ fn Session.respond(edit self, socket: net.Conn, request: Request) -> Text {
       @token = none
       member = roster.identify(socket, token)
       @token = token
+      Room.seat_member(@seat, member.name)
       replies.welcome(member)
     }
     :watch => @fetch_news(socket) + "ok watching for news\n"

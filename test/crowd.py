@@ -10,7 +10,8 @@ import tempfile
 import time
 
 FILE_LIMIT = 256
-MEMBERS = {"olga": 1, "ann": 0, "bo": 0}
+SLOTS = 160  # This is how many connections the listener fits in that many files.
+MEMBERS = {"olga": 1, "ann": 0, "bo": 0} | {f"player-{i}": 0 for i in range(SLOTS)}
 
 # The ways to hold on to a connection: what's sent at first, and then ten times a second.
 HABITS = {
@@ -102,6 +103,22 @@ def no_crowd_keeps_a_member_out(name, habit):
         assert watcher.lines.readline().startswith("news added 410.0 mm"), "a watcher was cut off"
 
 
+def members_can_use_every_slot():
+    """Sharing out the slots costs a large club none of them, and idle strangers still give way."""
+    with small_server() as port:
+        arrivals = [Client(port) for _ in range(SLOTS // 2)]
+        for i, client in enumerate(arrivals):
+            assert client.ask(f"login token-that-is-for-player-{i}").startswith("ok")
+
+        members = arrivals + [log_in(port, f"player-{i}") for i in range(SLOTS // 2, SLOTS - 1)]
+        strangers = gather_crowd(port, None, "goes idle")
+        assert len(strangers) == 1, "the server isn't full"
+        time.sleep(11)  # The listener only evicts a client that has been idle for 5 to 10 s.
+        members.append(log_in(port, "olga"))
+        for member in members:
+            assert member.ask("mine").startswith("ok"), "a member was cut off"
+
+
 def find_fault(check, *arguments):
     try:
         check(*arguments)
@@ -110,7 +127,8 @@ def find_fault(check, *arguments):
 
 
 if __name__ == "__main__":
-    cases = [(no_crowd_keeps_a_member_out, name, habit) for name in [None, "bo"] for habit in HABITS]
+    cases = [(members_can_use_every_slot,)]
+    cases += [(no_crowd_keeps_a_member_out, who, habit) for who in [None, "bo"] for habit in HABITS]
     with multiprocessing.Pool(6) as pool:
         faults = [fault for fault in pool.starmap(find_fault, cases, chunksize=1) if fault]
     assert not faults, "\n".join(faults)

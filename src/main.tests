@@ -333,6 +333,16 @@ test "a line may be 1,024 bytes long, and a member may be idle for just under te
   })
 }
 
+test "a watcher who brushes a key goes on getting the news" {
+  with_server(() => {
+    expect send("ann", "watch").starts_with("ok")
+    _ = write_bytes("ann", " ", 1s)
+    wait(3m)
+    add_peak_and_melt(0)
+    expect receive("ann").starts_with("news added 800.0 mm")
+  })
+}
+
 test "a member's eleventh connection takes the place of the oldest, and of nobody else's" {
   with_server(() => {
     expect send("ann", "watch").starts_with("ok")

@@ -343,6 +343,22 @@ test "a watcher who brushes a key goes on getting the news" {
   })
 }
 
+test "a pause anywhere in a line counts as idling, and no more than that" {
+  with_server(() => {
+    line = "mine"
+    typed = each(0..=line.size)
+    is_watching = each(false, true)
+    if is_watching { expect send("ann", "watch").starts_with("ok") }
+    _ = write_bytes("ann", line[..typed], 1s)
+    wait(if is_watching { 72h } else { 9m + 50s }, jumps: 10)
+    expect send("ann", line[typed..]) == "ok you haven't guessed"
+
+    _ = write_bytes("ann", line[..typed], 1s)
+    wait(10m + 10s, jumps: 10)
+    expect receive("ann") == if is_watching { "" } else { "bye: you were idle for too long" }
+  })
+}
+
 test "a member's eleventh connection takes the place of the oldest, and of nobody else's" {
   with_server(() => {
     expect send("ann", "watch").starts_with("ok")

@@ -16,7 +16,6 @@ const max_line_size = 1024
 
 pub const options: listener.Options = listener.Options {
   idle_timeout: 10m,  // People type their commands by hand.
-  request_read_timeout: 2m,
   shutdown_timeout: 4s,
   files_per_connection: 0,
   // A client that talks on after its session has ended keeps a connection for four times this long.

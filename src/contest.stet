@@ -226,11 +226,23 @@ pub fn Contest.look_up(self, query: Query) -> Answer {
     }
   }
 
+  // Nobody is told to wait for entries that will never open, or to give up on those that will.
+  claim if result is :status(status) {
+    (status.entries is :not_open)
+      == (@entry_period.deadline is none
+        and not (@entry_period.has_ended or pillow.rule_holds(@pillow.readings)))
+  }
+
   claim if query.topic is :readings { result is :readings(shown) and shown == @pillow.readings }
 
   // A watcher is given all the news that it hasn't seen, in order, and no more.
   claim if query.topic is :news(some(seen)) and seen <= @news.size {
     result is :news(unseen, total) and @news[..seen] + unseen == @news and total == @news.size
+  }
+
+  // A new watcher will be given just what comes after this.
+  claim if query.topic is :news(none) {
+    result is :news(unseen, total) and unseen.is_empty() and total == @news.size
   }
 
   match query.topic {

@@ -20,8 +20,7 @@ import ./talk
 claim never uses Guess.stand_in except [run_engine]
 
 // The contest's claims trust the sender and the time that they're given. So each command and query
-// is sent in the name of the member whose token was just checked, and a command has the clock's
-// time.
+// is sent in the name of the member whose token was just checked, with the clock's time.
 claim before state_machine.execute<Contest, Command>(_, command) inside talk.Session.respond {
   last roster.identify returned member
     and command.sender == member
@@ -31,7 +30,10 @@ claim before state_machine.execute<Contest, Command>(_, command) inside talk.Ses
 
 claim before state_machine.look_up<Contest, Command, Query>(_, query) inside talk.Session.respond,
     talk.Session.fetch_news {
-  last roster.identify returned member and query.sender == member
+  last roster.identify returned member
+    and query.sender == member
+    and last Clock.now returned now
+    and query.received_at == now
 }
 
 claim never uses Engine except [talk.change, talk.ask, run_engine]

@@ -1,0 +1,99 @@
+// Opens seasons that were saved by the first build, which had no earliest day and no operator's
+// mark. In each, olga set a far deadline, bo and ann guessed, and olga added 100 mm on 2026-11-01
+// and then 85 mm each day.
+import codec
+import server/scenarios { checkpoint, send_sigterm, start, write_file }
+import ./main { restart, send, with_server }
+
+with scenarios
+
+// This is the snapshot that SIGTERM left after six low days.
+const unconfirmed = """
+  CgoKCgoKCgoKCgoKCgoKCgoKCgoKCgoKCgoKCgoKCgoKCgoKCgoKCgoKCgoKCjE4NDgyNDU4MDcgIzIgNDQ4CgoyNDcyNjYw
+  MTE4IDAgU4TfH6Cnn7OB94E7n6cCKwifYBkWURnoAxkXURlSAxkYURlSAxkZURlSAxkaURlSAxkbURlSAxkcURlSA4KJS9ln
+  HwCAX0BeJ4QDAIK5TgSyAmRCYm+CjiAi1oIrCJ9gGRZRGYQDAUNhbm6CjiAi1oIrCJ9gGRZRGegDAmjBONwfAIBfQF4nhAPC
+  w12CKwifYBkWURnoA4IghHv9gisIn2AZFlEZ6AMAwsNdgisIn2AZF1EZUgOCIIR7/YIrCJ9gGRZRGegDAcLDXYIrCJ9gGRhR
+  GVIDgiCEe/2CKwifYBkWURnoAwLCw12CKwifYBkZURlSA4IghHv9gisIn2AZFlEZ6AMDwsNdgisIn2AZGlEZUgOCIIR7/YIr
+  CJ9gGRZRGegDBMLDXYIrCJ9gGRtRGVIDgiCEe/2CKwifYBkWURnoAwXCw12CKwifYBkcURlSA4IghHv9gisIn2AZFlEZ6AMG
+  CgoyMTg0MjEzNDk2IDEgCg==
+  """
+
+// This is the one that it left after seven.
+const confirmed = """
+  CgoKCgoKCgoKCgoKCgoKCgoKCgoKCgoKCgoKCgoKCgoKCgoKCgoKCgoKCgoKCgoKNDM5Nzg5MDQgIzIgNDg1CgoyNDUxMjgz
+  ODk2IDAgU4TfH6Cnn7OB94E7n6gCKwifYBkWURnoAxkXURlSAxkYURlSAxkZURlSAxkaURlSAxkbURlSAxkcURlSAxkdURlS
+  A4KJS9lnHwCAX0BeJ4QDAIK5TgSyAmRCYm+CjiAi1oIrCJ9gGRZRGYQDAUNhbm6CjiAi1oIrCJ9gGRZRGegDAmnBONwfAIBf
+  QF4nhAPCw12CKwifYBkWURnoA4IghHv9gisIn2AZFlEZ6AMAwsNdgisIn2AZF1EZUgOCIIR7/YIrCJ9gGRZRGegDAcLDXYIr
+  CJ9gGRhRGVIDgiCEe/2CKwifYBkWURnoAwLCw12CKwifYBkZURlSA4IghHv9gisIn2AZFlEZ6AMDwsNdgisIn2AZGlEZUgOC
+  IIR7/YIrCJ9gGRZRGegDBMLDXYIrCJ9gGRtRGVIDgiCEe/2CKwifYBkWURnoAwXCw12CKwifYBkcURlSA4IghHv9gisIn2AZ
+  FlEZ6AMGwsNdgisIn2AZHVEZUgOCIIR7/YIrCJ9gGRZRGegDBwoKMjE4NDIxMzQ5NiAxIAo=
+  """
+
+// This is the log of commands that a kill left after six.
+const killed = """
+  CjIxODQyMTM0OTYgMSAKCjIwMTg1MTA4MTIgMTUgU4TfH6Cnn7OB94E7n2CCiUvZZ+AAgrlOBLIAYGAKCjIzMDQ3NTQ2MDQg
+  NjAgVGJ1aWxksEM5u/BBf7MKCjE4MjAxMTM5MDMgNjAgQ4M6dJzpm+qC3zDmPURvbGdhwCkVHqU89eN4ZAbB48sfAIBfQF4n
+  hAMKCjM0ODIxNTk2MjggMTQ3IEODOnSc6Zvqgt8w5j1CYm/Ame8e0kP143hkBsEYh4IrCJ9gGRZRGYQDCgozNTQ3ODI5ODgy
+  IDIwNSBDgzp0nOmb6oLfMOY9Q2FubsCZ7x54SvXjeGQGwRiHgisIn2AZFlEZ6AMKCjM4MzgyNDYxMTUgMjY0IEODOnSc6Zvq
+  gt8w5j1Eb2xnYcApFR4mUvXjeGQGwU7PgisIn2AZFlEZ6AMKCjM3OTA0OTgyMzYgMzI0IEODOnSc6Zvqgt8w5j1Eb2xnYcAp
+  FR52V/XjeGQGwU7PgisIn2AZF1EZUgMKCjI5MTkyNjg3OTYgMzg0IEODOnSc6Zvqgt8w5j1Eb2xnYcApFR7cXPXjeGQGwU7P
+  gisIn2AZGFEZUgMKCjMwNjg2ODAzMyA0NDQgQ4M6dJzpm+qC3zDmPURvbGdhwCkVHqBl9eN4ZAbBTs+CKwifYBkZURlSAwoK
+  NDE5NjkyMTY3OCA1MDMgQ4M6dJzpm+qC3zDmPURvbGdhwCkVHl9r9eN4ZAbBTs+CKwifYBkaURlSAwoKMjQwMzIzNDg1NyA1
+  NjMgQ4M6dJzpm+qC3zDmPURvbGdhwCkVHsNv9eN4ZAbBTs+CKwifYBkbURlSAwoKMTcxMzEzMDkxMCA2MjMgQ4M6dJzpm+qC
+  3zDmPURvbGdhwCkVHmd09eN4ZAbBTs+CKwifYBkcURlSAwo=
+  """
+
+// Stops the server, and replaces its season. The folder has two files, and one is blank.
+fn put_in_place(file_number: Int, base64: Str) {
+  send_sigterm()
+  contents = codec.from_base64(base64.replace("\n", "")) else panic("that's base64")
+  write_file("data/state_machine.{file_number}", contents)
+  write_file("data/state_machine.{1 - file_number}", "\n{"-".repeat(62)}\n")
+}
+
+fn expect_results() {
+  expect send("cy", "results") == """
+      1. ann guessed 100.0 mm on 2026-11-01, off by 0.0 mm and 0 days
+      2. bo guessed 90.0 mm on 2026-11-01, off by 10.0 mm and 0 days
+    ok 2 guesses, ranked against the peak of 100.0 mm on 2026-11-01
+    """
+}
+
+fn play_last_day() {
+  expect send("cy", "status") == """
+      entries close at 9999-01-01T00:00:00Z
+      the latest reading is 85.0 mm on 2026-11-07
+    ok the high is 100.0 mm on 2026-11-01, with 6 of 7 low days
+    """
+  expect send("olga", "add 85 2026-11-08").ends_with("confirmed at 100.0 mm on 2026-11-01")
+  expect_results()
+}
+
+test "an old season carries on from where it was" {
+  with_server(() => {
+    put_in_place(1, unconfirmed)
+    restart()
+    play_last_day()
+  })
+}
+
+test "an old season that was confirmed stays confirmed" {
+  with_server(() => {
+    put_in_place(1, confirmed)
+    restart()
+    expect send("olga", "retract 2026-11-08").starts_with("error finished:")
+    expect_results()
+  })
+}
+
+test "an old season that was killed opens once its commands may be run by another build" {
+  with_server(() => {
+    put_in_place(0, killed)
+    since = checkpoint()
+    start([])
+    expect since.exit_codes() == [2]
+    start(["DATA_NEW_RULES=1"])
+    restart()
+    play_last_day()
+  })
+}

@@ -77,7 +77,7 @@ pub fn Contest.execute(edit self, command: Command) -> Answer fails Refusal {
     @entry_period.has_ended and identical(@guesses, old @guesses)
   }
 
-  claim if pillow.rule_holds(old @pillow.readings) {
+  claim if (old @pillow).meets_rule() {
     fails and identical(@guesses, old @guesses) and @pillow.readings == old @pillow.readings
   }
 
@@ -92,7 +92,7 @@ pub fn Contest.execute(edit self, command: Command) -> Answer fails Refusal {
     succeeds
       == (command.sender.role is :player
         and old @entry_period.deadline is not none
-        and not (is_late or old @entry_period.has_ended or pillow.rule_holds(old @pillow.readings)))
+        and not (is_late or old @entry_period.has_ended or (old @pillow).meets_rule()))
   }
 
   // In a tie, a new or changed guess comes after all the others. A repeated one keeps its place.
@@ -113,7 +113,7 @@ pub fn Contest.execute(edit self, command: Command) -> Answer fails Refusal {
 
   // The operator's valid commands are accepted, and are stored and announced as they were sent.
   spec before = old @pillow.readings
-  spec may_operate = command.sender.role is :operator and not pillow.rule_holds(before)
+  spec may_operate = command.sender.role is :operator and not (old @pillow).meets_rule()
   claim if command.action is :set_deadline(deadline) {
     succeeds
       == (may_operate
@@ -140,7 +140,7 @@ pub fn Contest.execute(edit self, command: Command) -> Answer fails Refusal {
     @pillow.readings == before + [reading]
       and result is :announced(:added(told, progress))
       and told == reading
-      and pillow.is_true_progress(@pillow.readings, progress)
+      and @pillow.is_true_progress(progress)
   }
 
   claim if command.action is :retract_reading(date) {
@@ -205,14 +205,12 @@ pub fn Contest.look_up(self, query: Query) -> Answer {
     result is :status(status)
       and status.latest == @pillow.readings.last()
       and (status.progress is none) == @pillow.readings.is_empty()
-      and if status.progress is some(progress) {
-        pillow.is_true_progress(@pillow.readings, progress)
-      }
+      and if status.progress is some(progress) { @pillow.is_true_progress(progress) }
   }
 
   claim if query.topic is :results {
     result is :results(shown)
-      and (shown is not none) == pillow.rule_holds(@pillow.readings)
+      and (shown is not none) == @pillow.meets_rule()
       and if shown is some(results) { @has_results(results) }
   }
 
@@ -222,15 +220,14 @@ pub fn Contest.look_up(self, query: Query) -> Answer {
       (status.entries == :open(deadline))
         == (@entry_period.deadline == deadline
           and query.received_at < deadline
-          and not (@entry_period.has_ended or pillow.rule_holds(@pillow.readings)))
+          and not (@entry_period.has_ended or @pillow.meets_rule()))
     }
   }
 
   // Nobody is told to wait for entries that will never open, or to give up on those that will.
   claim if result is :status(status) {
     (status.entries is :not_open)
-      == (@entry_period.deadline is none
-        and not (@entry_period.has_ended or pillow.rule_holds(@pillow.readings)))
+      == (@entry_period.deadline is none and not (@entry_period.has_ended or @pillow.meets_rule()))
   }
 
   claim if query.topic is :readings { result is :readings(shown) and shown == @pillow.readings }
@@ -261,7 +258,7 @@ fn Contest.status(self, now: Moment) -> Status {
 }
 
 fn Contest.results(self) -> Results? {
-  claim (result is not none) == pillow.rule_holds(@pillow.readings)
+  claim (result is not none) == @pillow.meets_rule()
   claim if result is some(results) { @has_results(results) }
 
   // Nobody is ranked against a depth that the season went past.

@@ -1,6 +1,6 @@
 // The season's readings of one snow pillow, and the seven-day rule that confirms its peak.
 import bytes { Bytes }
-import time
+import time { Date }
 import ./refusal { Refusal }
 import ./snow { Depth, Reading }
 
@@ -8,13 +8,16 @@ pub const days_to_confirm = 7
 const percent_drop = 15
 const max_readings = 10_000  // This is 27 years of them.
 
-pub type Pillow { pub readonly readings: List<Reading> = [] }
+pub type Pillow {
+  pub readonly readings: List<Reading> = [],
+  pub readonly earliest: Date? = none,  // the first day that can count as low
+}
   // The readings are in order of date, and no day has two.
   claim every i in 1..@readings.size { @readings[i - 1].date < @readings[i].date }
 
   // The first time that the rule holds is final.
   claim every method {
-    if rule_holds(old @readings) { @readings == old @readings }
+    if (old self).meets_rule() { identical(self, old self) }
   }
 
 pub Pillow is Bytes
@@ -26,9 +29,9 @@ pub data Progress { high: Reading, low_days: Size }
 // Evidence that the peak is confirmed, which only this module can give.
 pub check Confirmed { pub peak: Reading }
 
-// The rule in the spec's words, for claims: the last seven readings are of seven days in a row, and
-// each is at least 15% below the season's maximum.
-pub spec fn rule_holds(readings: [Reading]) -> Bool {
+// The rule in the owner's words, for claims: the last seven readings are of seven days in a row,
+// none before the earliest day, and each is at least 15% below the season's maximum.
+spec fn rule_holds(readings: [Reading], earliest: Date?) -> Bool {
   count = readings.size
   count >= 7 and any top in 0..count {
     is_first_maximum(readings, top) and every i in count - 7..count {
@@ -36,26 +39,31 @@ pub spec fn rule_holds(readings: [Reading]) -> Bool {
       fall > 0
         and 100 * fall >= 15 * readings[top].depth.units
         and readings[count - 1].date.day_number() - readings[i].date.day_number() == count - 1 - i
+        and if earliest is some(day) { readings[i].date >= day }
     }
   }
 }
 
-// Whether the last `days` readings are of days in a row, each at least 15% below `high`.
-spec fn ends_in_low_days(readings: [Reading], high: Depth, days: Int) -> Bool {
-  count = readings.size
+pub spec fn Pillow.meets_rule(self) -> Bool { rule_holds(@readings, @earliest) }
+
+// Whether the last `days` readings are of days in a row, each at least 15% below `high`, and none
+// before the earliest day.
+spec fn Pillow.ends_in_low_days(self, high: Depth, days: Int) -> Bool {
+  count = @readings.size
   0 <= days <= count and every i in count - days..count {
-    fall = high.units - readings[i].depth.units
+    fall = high.units - @readings[i].depth.units
     fall > 0
       and 100 * fall >= 15 * high.units
-      and readings[count - 1].date.day_number() - readings[i].date.day_number() == count - 1 - i
+      and @readings[count - 1].date.day_number() - @readings[i].date.day_number() == count - 1 - i
+      and if @earliest is some(day) { @readings[i].date >= day }
   }
 }
 
 // The high is the first day that read the maximum, and the count is the whole run of low days.
-pub spec fn is_true_progress(readings: [Reading], progress: Progress) -> Bool {
-  is_first_high(readings, progress.high)
-    and ends_in_low_days(readings, progress.high.depth, progress.low_days)
-    and not ends_in_low_days(readings, progress.high.depth, progress.low_days + 1)
+pub spec fn Pillow.is_true_progress(self, progress: Progress) -> Bool {
+  is_first_high(@readings, progress.high)
+    and @ends_in_low_days(progress.high.depth, progress.low_days)
+    and not @ends_in_low_days(progress.high.depth, progress.low_days + 1)
 }
 
 pub spec fn is_first_high(readings: [Reading], high: Reading) -> Bool {
@@ -74,7 +82,7 @@ pub fn Pillow.add(edit self, reading: Reading) fails Refusal {
   claim @readings == if succeeds { old @readings + [reading] } else { old @readings }
   spec before = old @readings
   claim succeeds
-    == (not rule_holds(before)
+    == (not (old self).meets_rule()
       and before.size < 10_000
       and (before.is_empty() or before[before.size - 1].date < reading.date))
 
@@ -86,7 +94,7 @@ pub fn Pillow.add(edit self, reading: Reading) fails Refusal {
 
 // Takes back the latest reading, so that a typo needn't stand as the season's maximum. The caller
 // names its day, so that asking twice doesn't take back two.
-pub fn Pillow.retract(edit self, date: time.Date) -> Reading fails Refusal {
+pub fn Pillow.retract(edit self, date: Date) -> Reading fails Refusal {
   claim if succeeds {
     old @readings == @readings + [result] and result.date == date
   }
@@ -98,8 +106,16 @@ pub fn Pillow.retract(edit self, date: time.Date) -> Reading fails Refusal {
   @readings.pop() else panic("there's a latest reading")
 }
 
+// Keeps an early thaw from confirming the peak. The day has to come after every reading, so that
+// moving it back can't turn readings that are already in into seven low days.
+pub fn Pillow.set_earliest(edit self, day: Date) fails Refusal {
+  if @confirmed() is not none { fail Refusal.finished }
+  if @readings.last() is some(last) and day <= last.date { fail Refusal.too_soon }
+  @earliest = day
+}
+
 pub fn Pillow.confirmed(self) -> Confirmed? {
-  claim (result is not none) == rule_holds(@readings)
+  claim (result is not none) == @meets_rule()
   claim if result is some(confirmed) { is_first_high(@readings, confirmed.peak) }
 
   // Nobody loses to a snowpack that's still growing: each of the last seven days read lower.
@@ -114,11 +130,11 @@ pub fn Pillow.confirmed(self) -> Confirmed? {
 // Returns none until there's a reading.
 pub fn Pillow.progress(self) -> Progress? {
   claim (result is none) == @readings.is_empty()
-  claim if result is some(progress) { is_true_progress(@readings, progress) }
+  claim if result is some(progress) { @is_true_progress(progress) }
 
   // Members are told that the peak is confirmed when the count reaches seven, so that can't be a
   // false alarm, or come late.
-  claim if result is some(progress) { (progress.low_days >= 7) == rule_holds(@readings) }
+  claim if result is some(progress) { (progress.low_days >= 7) == @meets_rule() }
 
   // A new high, or one that's equaled, cancels any count.
   claim if result is some(progress) and @readings.last()?.depth == progress.high.depth {
@@ -126,7 +142,7 @@ pub fn Pillow.progress(self) -> Progress? {
   }
 
   high = @readings[try find_high(@readings)]
-  Progress { high, low_days: count_low_days(@readings, high.depth) }
+  Progress { high, low_days: count_low_days(@readings, high.depth, @earliest) }
 }
 
 // If the maximum was read twice, this finds the first, since the second wasn't a new high.
@@ -137,12 +153,14 @@ fn find_high(readings: [Reading]) -> Size? {
   readings.find_max_by(reading => reading.depth.units)
 }
 
-// Counts back from the latest reading, as far as one that isn't low or a day that was missed.
-fn count_low_days(readings: [Reading], high: Depth) -> Size {
+// Counts back from the latest reading, as far as one that isn't low, a day that was missed or the
+// earliest day.
+fn count_low_days(readings: [Reading], high: Depth, earliest: Date?) -> Size {
   latest = readings.last() else return 0
   var days: Size = 0
   while days < readings.size {
     reading = readings[readings.size - 1 - days]
+    if earliest is some(day) and reading.date < day { break }
     if time.days_between(reading.date, latest.date) != days or not is_low(reading.depth, high) {
       break
     }

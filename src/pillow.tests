@@ -1,9 +1,13 @@
 import time { Date }
 import ./snow { Millimetres }
 
+fn date_of(day: Int) -> Date {
+  Date.from_day_number(time.DayNumber.of(20_000 + day) else panic("that's no day"))
+}
+
 fn reading_of(day: Int, tenths: Int) -> Reading {
-  date = Date.from_day_number(time.DayNumber.of(20_000 + day) else panic("that's no day"))
-  Reading { date, depth: Depth.of(Millimetres.units(tenths)) else panic("that's no depth") }
+  depth = Depth.of(Millimetres.units(tenths)) else panic("that's no depth")
+  Reading { date: date_of(day), depth }
 }
 
 // Takes one reading a day, in tenths of a millimetre.
@@ -47,6 +51,41 @@ test "retracting a false high brings the count back" {
   expect pillow.retract(reading_of(2, 800).date) fails :not_latest
   expect pillow.retract(reading_of(3, 8000).date) == reading_of(3, 8000)
   expect pillow.progress() == Progress { high: reading_of(0, 1000), low_days: 2 }
+}
+
+test "low days count from the earliest day, and the peak may come before it" {
+  var pillow = pillow_of([1000])
+  pillow.set_earliest(date_of(10))
+  for day in 1..=16 {
+    expect pillow.confirmed() is none
+    pillow.add(reading_of(day, 0))
+    expect pillow.progress()?.low_days == max(day - 9, 0)
+  }
+
+  expect pillow.confirmed()?.peak == reading_of(0, 1000)
+  expect pillow.set_earliest(date_of(each(0, 17))) fails :finished
+}
+
+test "the earliest day has to come after the latest reading, and so cancels the count" {
+  var pillow = pillow_of([1000, 800, 800, 800, 800, 800, 800])
+  expect pillow.set_earliest(date_of(each(-1, 0, 6))) fails :too_soon
+  expect pillow.progress()?.low_days == 6
+  pillow.set_earliest(date_of(7))
+  expect pillow.progress()?.low_days == 0
+}
+
+test "mending a mistyped earliest day doesn't count the thaw that it outlasted" {
+  var pillow = pillow_of([1000])
+  pillow.set_earliest(date_of(9000))
+  for day in 1..=9 { pillow.add(reading_of(day, 0)) }
+  expect pillow.set_earliest(date_of(1)) fails :too_soon
+  pillow.set_earliest(date_of(10))
+  for day in reverse 0..=9 {
+    expect pillow.progress()?.low_days == 0
+    _ = pillow.retract(date_of(day))
+  }
+
+  expect pillow.earliest == date_of(10)
 }
 
 expect low_days([]) is none

@@ -14,6 +14,7 @@ pub table Refusal | explanation: Str {
   closed          | "the entry deadline has passed"
   out_of_order    | "a reading has to be for a later day than the last one"
   not_latest      | "only the latest reading can be retracted"
+  too_soon        | "that day has to be later than the latest reading"
   future          | "that day hasn't begun yet"
   season_full     | "the season has no room for more readings"
   unconfirmed     | "the guesses stay hidden until the peak is confirmed"

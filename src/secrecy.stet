@@ -14,14 +14,14 @@ spec fn look_the_same(a: Contest, b: Contest, viewer: Str) -> Bool {
 }
 
 pub proof fn queries_keep_secrets(a: Contest, b: Contest, query: Query) {
-  require not pillow.rule_holds(a.pillow.readings), look_the_same(a, b, query.sender.name)
+  require not a.pillow.meets_rule(), look_the_same(a, b, query.sender.name)
 
   claim identical(a.look_up(query), b.look_up(query))
 }
 
 // To say how close a guess is, an answer would have to depend on both it and the readings.
 pub proof fn queries_give_no_hints(a: Contest, b: Contest, query: Query) {
-  require not pillow.rule_holds(a.pillow.readings)
+  require not a.pillow.meets_rule()
 
   claim if query.topic is :own_guess {
     a.look_up(query) is :own_guess(guess) and guess == a.guesses.held_by(query.sender.name)

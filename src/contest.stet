@@ -33,6 +33,7 @@ pub type Action =
   | set_deadline(Moment)
   | add_reading(Reading)
   | retract_reading(time.Date)
+  | set_earliest(time.Date)
 
 pub data Query { sender: Member, topic: Topic, received_at: Moment }
 pub type Topic = own_guess | status | readings | results | news(seen: Size?)
@@ -46,9 +47,13 @@ pub type Answer =
   | results(Results?)
 
 // What the operator did, which every member may know.
-pub type News = deadline_set(Moment) | added(Reading, Progress) | retracted(Reading)
+pub type News =
+  | deadline_set(Moment)
+  | added(Reading, Progress)
+  | retracted(Reading)
+  | earliest_set(time.Date)
 
-pub data Status { entries: Phase, latest: Reading?, progress: Progress? }
+pub data Status { entries: Phase, earliest: time.Date?, latest: Reading?, progress: Progress? }
 pub data Results { peak: Reading, standings: List<Standing> }
 
 pub fn Contest.new() -> Contest {
@@ -59,9 +64,10 @@ pub fn Contest.execute(edit self, command: Command) -> Answer fails Refusal {
   // A panic here would end the server, and again whenever a restart ran the logged command.
   claim never panics except [guesses.out_of_numbers]
 
-  // No player can change the readings or the deadline.
+  // No player can change the readings, the earliest day or the deadline.
   claim if command.sender.role is :player {
     @pillow.readings == old @pillow.readings
+      and @pillow.earliest == old @pillow.earliest
       and @entry_period.deadline == old @entry_period.deadline
   }
 
@@ -78,7 +84,7 @@ pub fn Contest.execute(edit self, command: Command) -> Answer fails Refusal {
   }
 
   claim if (old @pillow).meets_rule() {
-    fails and identical(@guesses, old @guesses) and @pillow.readings == old @pillow.readings
+    fails and identical(@guesses, old @guesses) and identical(@pillow, old @pillow)
   }
 
   // Until then, a player's guess is accepted, and the answer just repeats it.
@@ -151,9 +157,21 @@ pub fn Contest.execute(edit self, command: Command) -> Answer fails Refusal {
     result is :announced(:retracted(told)) and before == @pillow.readings + [told]
   }
 
-  // Nothing else changes the readings or the deadline, or ends the entries early.
-  claim if fails or command.action is :submit_guess(_) | :set_deadline(_) {
+  claim if command.action is :set_earliest(day) {
+    succeeds == (may_operate and every reading in before { reading.date < day })
+  }
+
+  claim if succeeds and command.action is :set_earliest(day) {
+    @pillow.earliest == day and result is :announced(:earliest_set(told)) and told == day
+  }
+
+  // Nothing else changes the readings, the earliest day or the deadline, or ends the entries early.
+  claim if fails or command.action is :submit_guess(_) | :set_deadline(_) | :set_earliest(_) {
     @pillow.readings == before
+  }
+
+  claim if fails or command.action is not :set_earliest(_) {
+    @pillow.earliest == old @pillow.earliest
   }
 
   claim if fails or command.action is not :set_deadline(_) {
@@ -189,6 +207,10 @@ pub fn Contest.execute(edit self, command: Command) -> Answer fails Refusal {
       @announce(:added(reading, @pillow.progress() else panic("there's a reading now")))
     }
     :retract_reading(date) => @announce(:retracted(@pillow.retract(date)))
+    :set_earliest(day) => {
+      @pillow.set_earliest(day)
+      @announce(:earliest_set(day))
+    }
   }
 }
 
@@ -203,6 +225,7 @@ pub fn Contest.look_up(self, query: Query) -> Answer {
   // The count of low days that members see is the true one.
   claim if query.topic is :status {
     result is :status(status)
+      and status.earliest == @pillow.earliest
       and status.latest == @pillow.readings.last()
       and (status.progress is none) == @pillow.readings.is_empty()
       and if status.progress is some(progress) { @pillow.is_true_progress(progress) }
@@ -254,7 +277,12 @@ pub fn Contest.look_up(self, query: Query) -> Answer {
 
 fn Contest.status(self, now: Moment) -> Status {
   entries = if @pillow.confirmed() is none { @entry_period.phase(now) } else { Phase.closed }
-  Status { entries, latest: @pillow.readings.last(), progress: @pillow.progress() }
+  Status {
+    entries,
+    earliest: @pillow.earliest,
+    latest: @pillow.readings.last(),
+    progress: @pillow.progress(),
+  }
 }
 
 fn Contest.results(self) -> Results? {
@@ -291,7 +319,7 @@ spec fn Contest.has_results(self, results: Results) -> Bool {
 fn check_role(role: Role, action: Action) fails Refusal {
   match action {
     :submit_guess(_) => if role is not :player { fail Refusal.not_player }
-    :set_deadline(_) | :add_reading(_) | :retract_reading(_) => {
+    :set_deadline(_) | :add_reading(_) | :retract_reading(_) | :set_earliest(_) => {
       if role is not :operator { fail Refusal.not_operator }
     }
   }

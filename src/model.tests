@@ -10,12 +10,14 @@ with scenarios
 type Player = ann | bo | cy
 type Offset = Int where -1 <= it <= 1
 type Spell = Int where 1 <= it <= 6
+type Lead = Int where -2 <= it <= 8
 type Weather = snow | hold | near_miss | melt
 type Stop = clean | killed | power_cut
 
 type Step =
   | guess(Player, depth: Offset, day: Offset)
   | move_deadline(hours: Offset)
+  | set_earliest(days_ahead: Lead)
   | wait_an_hour
   | add(Weather)
   | thaw(days: Spell)
@@ -30,10 +32,11 @@ data Point { tenths: Int, day: Int }
 
 fn millimetres(tenths: Int) -> Text { "{tenths / 10}.{tenths % 10}" }
 
-fn Point.date(self) -> time.Date {
-  time.Date.read("2026-01-01")?.plus_days(@day) else panic("that's a date")
+fn date_of(day: Int) -> time.Date {
+  time.Date.read("2026-01-01")?.plus_days(day) else panic("that's a date")
 }
 
+fn Point.date(self) -> time.Date { date_of(@day) }
 fn Point.typed(self) -> Text { "{millimetres(@tenths)} {@date()}" }
 fn Point.shown(self) -> Text { "{millimetres(@tenths)} mm on {@date()}" }
 
@@ -41,6 +44,7 @@ fn Point.shown(self) -> Text { "{millimetres(@tenths)} mm on {@date()}" }
 type Model {
   readings: List<Point> = [],
   guesses: List<(Player, Point)> = [],  // in order of submission
+  earliest: Int? = none,
   next_day: Int = 0,
   hour: Int = 9,
   deadline_hour: Int = 10,
@@ -63,7 +67,8 @@ fn Model.low_days(self) -> Int {
   var days = 0, previous_day = -1
   for reading in @readings {
     if reading.day != previous_day + 1 { days = 0 }
-    days = if reading.tenths * 20 <= @high().tenths * 17 { days + 1 } else { 0 }
+    can_count = reading.day >= (@earliest else reading.day)
+    days = if can_count and reading.tenths * 20 <= @high().tenths * 17 { days + 1 } else { 0 }
     previous_day = reading.day
   }
 
@@ -86,8 +91,9 @@ fn Model.status(self) -> Text {
     "close at {deadline_at(@deadline_hour)}"
   }
 
+  earliest = @earliest.map(day => "  low days count from {date_of(day)}\n") else ""
   latest = @readings.last().map(last => "  the latest reading is {last.shown()}\n") else ""
-  "  entries {entries}\n{latest}ok {@progress()}"
+  "  entries {entries}\n{earliest}{latest}ok {@progress()}"
 }
 
 fn Model.results(self) -> Text {
@@ -142,6 +148,17 @@ fn Model.set_deadline(edit self, hour: Int) {
   expect_announced(line, "entries close at {deadline_at(hour)}")
 }
 
+fn Model.set_earliest(edit self, day: Int) {
+  line = "earliest {date_of(day)}"
+  if @is_over() { return expect_refused("olga", line, "finished") }
+  if @readings.any(reading => reading.day >= day) {
+    return expect_refused("olga", line, "too_soon")
+  }
+
+  @earliest = day
+  expect_announced(line, "low days count from {date_of(day)}")
+}
+
 fn Model.add(edit self, weather: Weather) {
   high = @high().tenths
   tenths = match weather {
@@ -174,6 +191,7 @@ fn Model.take_step(edit self, step: Step) {
       @guess(player, Point { tenths: @high().tenths + depth, day: @high().day + day })
     }
     :move_deadline(hours) => @set_deadline(@hour + hours)
+    :set_earliest(days_ahead) => @set_earliest(@next_day + days_ahead)
     :wait_an_hour => {
       move_clock(1h)
       @hour += 1

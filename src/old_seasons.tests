@@ -77,11 +77,21 @@ test "an old season carries on from where it was" {
   })
 }
 
+test "an old season can be given an earliest day" {
+  with_server(() => {
+    put_in_place(1, unconfirmed)
+    restart()
+    expect send("olga", "earliest 2026-11-08").starts_with("ok")
+    expect send("olga", "add 85 2026-11-08").ends_with("with 1 of 7 low days")
+  })
+}
+
 test "an old season that was confirmed stays confirmed" {
   with_server(() => {
     put_in_place(1, confirmed)
     restart()
     expect send("olga", "retract 2026-11-08").starts_with("error finished:")
+    expect send("olga", "earliest 2026-12-01").starts_with("error finished:")
     expect_results()
   })
 }

@@ -21,6 +21,7 @@ pub const help = """
     results           rank every guess, once the peak is confirmed
     quit              hang up
     deadline TIME     operator: take guesses until a time like 2027-02-01T00:00:00-07:00
+    earliest DATE     operator: set the first day that can count as low
     add DEPTH DATE    operator: add a day's reading
     retract DATE      operator: take back the latest reading
   ok depths are in mm, like 812.3, and dates are like 2027-03-28
@@ -59,8 +60,11 @@ fn describe_news(news: News) -> Text {
     :deadline_set(deadline) => describe_entries(:open(deadline))
     :added(reading, progress) => "added {describe(reading)}; {describe_progress(progress)}"
     :retracted(reading) => "retracted {describe(reading)}"
+    :earliest_set(day) => describe_earliest(day)
   }
 }
+
+fn describe_earliest(day: time.Date) -> Text { "low days count from {day}" }
 
 fn describe_progress(progress: Progress) -> Text {
   high = describe(progress.high)
@@ -78,6 +82,7 @@ fn describe_entries(phase: Phase) -> Text {
 
 fn describe_status(status: Status) -> Text {
   var lines: List<Text> = [describe_entries(status.entries)]
+  if status.earliest is some(day) { lines.push(describe_earliest(day)) }
   if status.latest is some(latest) { lines.push("the latest reading is {describe(latest)}") }
   listing(lines, status.progress.map(describe_progress) else "there are no readings yet")
 }

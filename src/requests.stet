@@ -27,6 +27,7 @@ pub fn parse(line: [u8]) -> Request fails Refusal {
     ("readings", []) => :ask(:readings)
     ("results", []) => :ask(:results)
     ("deadline", [moment]) => :change(:set_deadline(time.parse(moment) else fail Refusal.bad_time))
+    ("earliest", [date]) => :change(:set_earliest(parse_date(date)))
     ("add", [depth, date]) => {
       :change(:add_reading(Reading { depth: parse_depth(depth), date: parse_date(date) }))
     }

@@ -23,6 +23,7 @@ const probes = [
   "results",
   "guess 1.23 2027-02-10",
   "deadline 2020-01-01T00:00:00Z",
+  "earliest 2020-01-01",
   "add 800 2099-01-01",
   "retract 2020-01-01",
   "mine cy",
@@ -34,6 +35,10 @@ test "the seasons try every command that `help` lists" {
     expect tried.has(Text(line.trim().cut(' ').0))
   }
 }
+
+// On a full disk, the journal only tries to compact itself if it has grown to about 2 KB. So
+// whether this is logged depends on the total size of everyone's commands, and it's not compared.
+const failed_compaction = "journal: compaction failed (full), and will be retried later"
 
 type Transcript { text: Text = "" }
 
@@ -55,7 +60,7 @@ fn play(entries: Entries) -> Text {
   since = checkpoint()
   transcript.say("bo", "watch")
   open_entries()
-  transcript.say("olga", "add 700 2027-02-09")
+  transcript.say("olga", "earliest 2027-02-11\nadd 700 2027-02-09")
   for turn, guess in entries.rivals {
     expect send(["cy", "di"][turn % 2], "guess {guess}").starts_with("ok")
   }
@@ -90,7 +95,8 @@ fn play(entries: Entries) -> Text {
   }
 
   expect since.was_logged("can't use the contest's data")
-  transcript.text + since.output() + since.log_lines().join("\n")
+  logged = since.log_lines().filter(line => line != failed_compaction)
+  transcript.text + since.output() + logged.join("\n")
 }
 
 // Each season gets a machine and a clock of its own.

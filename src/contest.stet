@@ -21,6 +21,7 @@ pub type Contest {
   entry_period: EntryPeriod,
   guesses: Guesses,
   news: List<News> = [],
+  acted_as_operator: Set<Text> = Set(),  // everyone who has had an operator's command accepted
 }
 
 pub Contest is Bytes
@@ -180,6 +181,13 @@ pub fn Contest.execute(edit self, command: Command) -> Answer fails Refusal {
 
   claim @entry_period.has_ended == (is_late or old @entry_period.has_ended)
 
+  // An operator's command that's accepted marks its sender for good, and nothing else marks anyone.
+  claim every name: Text {
+    @acted_as_operator.has(name)
+      == ((old @acted_as_operator).has(name)
+        or (succeeds and command.action is not :submit_guess(_) and name == command.sender.name))
+  }
+
   // Watchers are told just what the operator was.
   claim if succeeds and result is :announced(news) {
     @news == old @news + [news]
@@ -187,34 +195,37 @@ pub fn Contest.execute(edit self, command: Command) -> Answer fails Refusal {
     @news == old @news
   }
 
+  sender = command.sender
   now = command.received_at
   @entry_period.end_if_due(now)  // This is kept even if the command is refused.
-  check_role(command.sender.role, command.action)
+  check_role(sender.role, command.action)
   if @pillow.confirmed() is not none { fail Refusal.finished }
   match command.action {
     :submit_guess(guess) => {
       @entry_period.check_open(now)
-      @guesses.submit(command.sender.name, guess)
-      :own_guess(@guesses.held_by(command.sender.name))
+      @guesses.submit(sender.name, guess)
+      :own_guess(@guesses.held_by(sender.name))
     }
     :set_deadline(deadline) => {
       @entry_period.set_deadline(deadline, now)
-      @announce(:deadline_set(deadline))
+      @announce(sender, :deadline_set(deadline))
     }
     :add_reading(reading) => {
       if not has_begun_somewhere(reading.date, now) { fail Refusal.future }
       @pillow.add(reading)
-      @announce(:added(reading, @pillow.progress() else panic("there's a reading now")))
+      @announce(sender, :added(reading, @pillow.progress() else panic("there's a reading now")))
     }
-    :retract_reading(date) => @announce(:retracted(@pillow.retract(date)))
+    :retract_reading(date) => @announce(sender, :retracted(@pillow.retract(date)))
     :set_earliest(day) => {
       @pillow.set_earliest(day)
-      @announce(:earliest_set(day))
+      @announce(sender, :earliest_set(day))
     }
   }
 }
 
-fn Contest.announce(edit self, news: News) -> Answer {
+// Every operator's command that's accepted ends here.
+fn Contest.announce(edit self, operator: Member, news: News) -> Answer {
+  @acted_as_operator.add(operator.name)
   @news.push(news)
   :announced(news)
 }
@@ -307,13 +318,17 @@ fn Contest.results(self) -> Results? {
   }
 
   confirmed = try @pillow.confirmed()
-  Results { peak: confirmed.peak, standings: @guesses.rank(confirmed) }
+  Results { peak: confirmed.peak, standings: @guesses.rank(confirmed, @acted_as_operator) }
 }
 
 // The peak is the first day that read the maximum, and the standings rank every guess against it.
+// Just the guesses of those who acted as operator are marked.
 spec fn Contest.has_results(self, results: Results) -> Bool {
   pillow.is_first_high(@pillow.readings, results.peak)
     and @guesses.is_ranked_by(results.standings, results.peak)
+    and every standing in results.standings {
+      standing.acted_as_operator == @acted_as_operator.has(standing.name)
+    }
 }
 
 fn check_role(role: Role, action: Action) fails Refusal {

@@ -67,20 +67,22 @@ pub data Standing {
   submission: Int,
   depth_error: Millimetres,
   days_off: Int,
+  acted_as_operator: Bool,
 }
 
-// Unseals every guess, and lists them from best to worst.
-pub fn Guesses.rank(self, confirmed: Confirmed) -> List<Standing> {
+// Unseals every guess, and lists them from best to worst. Those of `operators` are marked.
+pub fn Guesses.rank(self, confirmed: Confirmed, operators: Set<Text>) -> List<Standing> {
   claim @is_ranked_by(result, confirmed.peak)
+  claim every standing in result { standing.acted_as_operator == operators.has(standing.name) }
 
-  var standings = @by_name.map((name, entry) => score(name, entry, confirmed.peak))
+  var standings = @by_name.map((name, entry) => score(name, entry, confirmed.peak, operators))
   standings.sort_by(
     standing => (standing.depth_error.units, standing.days_off, standing.submission)
   )
   standings
 }
 
-fn score(name: Str, entry: Entry, peak: Reading) -> Standing {
+fn score(name: Str, entry: Entry, peak: Reading, operators: Set<Text>) -> Standing {
   guess = entry.guess.open()
   Standing {
     name,
@@ -88,6 +90,7 @@ fn score(name: Str, entry: Entry, peak: Reading) -> Standing {
     submission: entry.submission,
     depth_error: (guess.depth - peak.depth).abs(),
     days_off: time.days_between(peak.date, guess.date).abs(),
+    acted_as_operator: operators.has(name),
   }
 }
 

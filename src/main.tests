@@ -162,7 +162,7 @@ test "with no earliest day, an autumn thaw confirms the peak" {
   })
 }
 
-test "with an earliest day, a season outlasts an autumn thaw" {
+test "a season outlasts an autumn thaw, and its results show who stood in as operator" {
   with_server(() => {
     expect send("bo", "watch").starts_with("ok")
     expect send("olga", "deadline 2040-01-01T00:00:00Z").starts_with("ok")
@@ -197,12 +197,21 @@ test "with an earliest day, a season outlasts an autumn thaw" {
     expect send("olga", "earliest 2026-11-08").starts_with("ok")
     expect send("ann", "status").ends_with("with 0 of 7 low days")
 
-    expect add_each_day("85", "2026-11", 8, 13).ends_with("with 6 of 7 low days")
+    appoint(["ann", "bo"])
+    expect send("ann", "add 85 2026-11-08").ends_with("with 1 of 7 low days")
+    expect send("bo", "add 85 2026-11-08").starts_with("error out_of_order:")
+    appoint([])
+    expect add_each_day("85", "2026-11", 9, 13).ends_with("with 6 of 7 low days")
     expect send("olga", "add 85 2026-11-14")
       .ends_with("the peak is confirmed at 100.0 mm on 2026-11-01")
 
     restart()
     expect send("olga", "earliest 2026-12-01").starts_with("error finished:")
+    expect send("olga", "results") == """
+        1. ann guessed 100.0 mm on 2026-11-01, off by 0.0 mm and 0 days (acted as operator)
+        2. bo guessed 90.0 mm on 2026-11-01, off by 10.0 mm and 0 days
+      ok 2 guesses, ranked against the peak of 100.0 mm on 2026-11-01
+      """
   })
 }
 
@@ -364,6 +373,13 @@ test "a watcher hears all that the operator does from then on, and nothing of gu
 fn list_members(list: Str) {
   write_file("members.txt", list)
   wait(10s)
+}
+
+// Makes these members operators beside Olga, and the rest players.
+pub fn appoint(stand_ins: [Str]) {
+  var list = Text(members)
+  for name in stand_ins { list = list.replace("{name} 0", "{name} 1") }
+  list_members(list)
 }
 
 test "a watcher who is taken off the club's list gets no more news" {
@@ -546,6 +562,62 @@ test "a guess is still ranked once its name is off the club's list" {
         2. bo guessed 700.0 mm on 2027-02-10, off by 100.0 mm and 0 days
       ok 2 guesses, ranked against the peak of 800.0 mm on 2027-02-10
       """
+  })
+}
+
+test "any accepted operator's command marks a guess for good, before or after it's made" {
+  with_server(() => {
+    open_entries()
+    expect send("olga", "add 700 2027-02-08").starts_with("ok")
+    expect send("bo", "guess 790 2027-02-10").starts_with("ok")
+    has_guessed = each(false, true)
+    if has_guessed { expect send("ann", "guess 790 2027-02-10").starts_with("ok") }
+    appoint(["ann", "bo"])
+    line = each(
+      "deadline 2027-04-01T00:00:00Z",
+      "earliest 2027-02-09",
+      "add 750 2027-02-09",
+      "retract 2027-02-08",
+    )
+    expect send("ann", line).starts_with("ok")
+    if line.starts_with("add") { expect send("olga", "retract 2027-02-09").starts_with("ok") }
+    power_loss()
+    restart()
+    appoint([])
+    if not has_guessed { expect send("ann", "guess 790 2027-02-10").starts_with("ok") }
+    expect send("cy", "guess 790 2027-02-10").starts_with("ok")
+    list_members(members.replace("ann 0 token-that-is-for-ann\n", ""))
+    add_peak_and_melt(7)
+    expect send("di", "results") == """
+        1. bo guessed 790.0 mm on 2027-02-10, off by 10.0 mm and 0 days
+        2. ann guessed 790.0 mm on 2027-02-10, off by 10.0 mm and 0 days (acted as operator)
+        3. cy guessed 790.0 mm on 2027-02-10, off by 10.0 mm and 0 days
+      ok 3 guesses, ranked against the peak of 800.0 mm on 2027-02-10
+      """
+  })
+}
+
+test "whatever fails, of stand-ins who race to add a reading, just the one who added it is marked" {
+  with_server(() => {
+    open_entries()
+    depths = [("ann", "600.0"), ("bo", "650.0")]
+    for (name, _) in depths { expect send(name, "guess 800 2027-02-10").starts_with("ok") }
+    appoint(["ann", "bo"])
+    accepted = simulate(
+      () => tasks.map(depths, ((name, depth)) => was_accepted(name, "add {depth} 2027-02-09"))
+    )
+
+    power_loss()
+    restart()
+    add_peak_and_melt(7)
+    readings = send("cy", "readings")
+    results = send("cy", "results")
+    for at, (name, depth) in depths {
+      has_added = readings.contains(depth)
+      expect has_added or not accepted[at]
+      expect results.lines()[at].starts_with("  {at + 1}. {name} ")
+      expect results.lines()[at].ends_with(" (acted as operator)") == has_added
+    }
   })
 }
 

@@ -2,7 +2,7 @@
 // NOTES.md. This covers what the proofs leave out: parsing, wording, news and restarts.
 import time
 import server/scenarios { kill, move_clock, power_loss }
-import ./main { receive, restart, send, with_server }
+import ./main { appoint, receive, restart, send, with_server }
 
 with scenarios
 
@@ -23,6 +23,7 @@ type Step =
   | thaw(days: Spell)
   | miss_a_day
   | retract
+  | hand_over(Player?)
   | stop(Stop)
 
 type Steps = List<Step> where it.size <= 30
@@ -45,6 +46,8 @@ type Model {
   readings: List<Point> = [],
   guesses: List<(Player, Point)> = [],  // in order of submission
   earliest: Int? = none,
+  on_duty: Text = "olga",  // who sends the operator's commands
+  have_acted: List<Text> = [],
   next_day: Int = 0,
   hour: Int = 9,
   deadline_hour: Int = 10,
@@ -109,7 +112,8 @@ fn Model.results(self) -> Text {
   for at, (player, guess) in ranked {
     (tenths, days) = errors(guess, peak)
     text.add("  {at + 1}. {player.name} guessed {guess.shown()}, ")
-    text.add("off by {millimetres(tenths)} mm and {days.with_noun("day", "days")}\n")
+    text.add("off by {millimetres(tenths)} mm and {days.with_noun("day", "days")}")
+    text.add(if @have_acted.has(Text(player.name)) { " (acted as operator)\n" } else { "\n" })
   }
 
   "{text}ok {ranked.size.with_noun("guess", "guesses")}, ranked against the peak of {peak.shown()}"
@@ -124,13 +128,15 @@ fn expect_refused(name: Str, line: Str, reason: Str) {
 }
 
 // Di is watching.
-fn expect_announced(line: Str, news: Str) {
-  expect send("olga", line) == "ok {news}"
+fn Model.expect_announced(edit self, line: Str, news: Str) {
+  expect send(@on_duty, line) == "ok {news}"
   expect receive("di") == "news {news}"
+  @have_acted.push(@on_duty)
 }
 
 fn Model.guess(edit self, player: Player, guess: Point) {
   line = "guess {guess.typed()}"
+  if player.name == @on_duty { return expect_refused(player.name, line, "not_player") }
   if @is_over() { return expect_refused(player.name, line, "finished") }
   if @is_late() { return expect_refused(player.name, line, "closed") }
   expect send(player.name, line) == "ok your guess is {guess.shown()}"
@@ -141,22 +147,22 @@ fn Model.guess(edit self, player: Player, guess: Point) {
 
 fn Model.set_deadline(edit self, hour: Int) {
   line = "deadline {deadline_at(hour)}"
-  if @is_over() { return expect_refused("olga", line, "finished") }
-  if @is_late() { return expect_refused("olga", line, "closed") }
-  if hour < @hour { return expect_refused("olga", line, "past") }
+  if @is_over() { return expect_refused(@on_duty, line, "finished") }
+  if @is_late() { return expect_refused(@on_duty, line, "closed") }
+  if hour < @hour { return expect_refused(@on_duty, line, "past") }
   @deadline_hour = hour
-  expect_announced(line, "entries close at {deadline_at(hour)}")
+  @expect_announced(line, "entries close at {deadline_at(hour)}")
 }
 
 fn Model.set_earliest(edit self, day: Int) {
   line = "earliest {date_of(day)}"
-  if @is_over() { return expect_refused("olga", line, "finished") }
+  if @is_over() { return expect_refused(@on_duty, line, "finished") }
   if @readings.any(reading => reading.day >= day) {
-    return expect_refused("olga", line, "too_soon")
+    return expect_refused(@on_duty, line, "too_soon")
   }
 
   @earliest = day
-  expect_announced(line, "low days count from {date_of(day)}")
+  @expect_announced(line, "low days count from {date_of(day)}")
 }
 
 fn Model.add(edit self, weather: Weather) {
@@ -170,19 +176,19 @@ fn Model.add(edit self, weather: Weather) {
 
   reading = Point { tenths, day: @next_day }
   line = "add {reading.typed()}"
-  if @is_over() { return expect_refused("olga", line, "finished") }
+  if @is_over() { return expect_refused(@on_duty, line, "finished") }
   @readings.push(reading)
   @next_day += 1
-  expect_announced(line, "added {reading.shown()}; {@progress()}")
+  @expect_announced(line, "added {reading.shown()}; {@progress()}")
 }
 
 fn Model.retract(edit self) {
-  latest = @readings.last() else return expect_refused("olga", "retract 2026-01-01", "not_latest")
+  latest = @readings.last() else return expect_refused(@on_duty, "retract 2026-01-01", "not_latest")
   line = "retract {latest.date()}"
-  if @is_over() { return expect_refused("olga", line, "finished") }
+  if @is_over() { return expect_refused(@on_duty, line, "finished") }
   _ = @readings.pop()
   @next_day = latest.day
-  expect_announced(line, "retracted {latest.shown()}")
+  @expect_announced(line, "retracted {latest.shown()}")
 }
 
 fn Model.take_step(edit self, step: Step) {
@@ -200,6 +206,10 @@ fn Model.take_step(edit self, step: Step) {
     :thaw(days) => for _ in 0..days { @add(:melt) }
     :miss_a_day => @next_day += 1
     :retract => @retract()
+    :hand_over(player) => {
+      @on_duty = player?.name else "olga"
+      appoint([@on_duty])
+    }
     :stop(how) => {
       if how is :killed { kill() } else if how is :power_cut { power_loss() }
       restart()

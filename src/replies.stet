@@ -97,7 +97,8 @@ fn describe_results(results: Results) -> Text {
 fn describe_standing(standing: Standing) -> Text {
   guess = "{standing.guess.depth} mm on {standing.guess.date}"
   error = "{standing.depth_error} mm and {standing.days_off.with_noun("day", "days")}"
-  "{standing.name} guessed {guess}, off by {error}"
+  mark = if standing.acted_as_operator { " (acted as operator)" } else { "" }
+  "{standing.name} guessed {guess}, off by {error}{mark}"
 }
 
 fn listing(lines: [Text], summary: Str) -> Text {

@@ -7,6 +7,7 @@ spec fn same_but_for_guesses(a: Contest, b: Contest) -> Bool {
   identical(a.pillow, b.pillow)
     and identical(a.entry_period, b.entry_period)
     and identical(a.news, b.news)
+    and identical(a.acted_as_operator, b.acted_as_operator)
 }
 
 spec fn look_the_same(a: Contest, b: Contest, viewer: Str) -> Bool {

@@ -58,6 +58,9 @@ pub data Status { entries: Phase, earliest: time.Date?, latest: Reading?, progre
 pub data Results { peak: Reading, standings: List<Standing> }
 
 pub fn Contest.new() -> Contest {
+  claim result.pillow.has_not_overrun() and not result.pillow.meets_rule()
+  claim result.pillow.earliest is none and result.acted_as_operator.is_empty()
+
   Contest { pillow: Pillow.new(), entry_period: EntryPeriod.new(), guesses: Guesses.new() }
 }
 
@@ -180,6 +183,14 @@ pub fn Contest.execute(edit self, command: Command) -> Answer fails Refusal {
   }
 
   claim @entry_period.has_ended == (is_late or old @entry_period.has_ended)
+
+  // Only adding a reading can confirm the peak. A new contest meets the condition, and so all do.
+  claim if (old @pillow).has_not_overrun() {
+    @pillow.has_not_overrun()
+      and if @pillow.meets_rule() and not (old @pillow).meets_rule() {
+        succeeds and command.action is :add_reading(_)
+      }
+  }
 
   // An operator's command that's accepted marks its sender for good, and nothing else marks anyone.
   claim every name: Text {

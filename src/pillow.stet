@@ -20,6 +20,12 @@ pub type Pillow {
     if (old self).meets_rule() { identical(self, old self) }
   }
 
+  // So a retraction can't uncover a confirmation. This is claimed of the methods and of `new`,
+  // since a claim on the value would be tested, slowly, whenever a season is loaded.
+  claim every method {
+    if (old self).has_not_overrun() { @has_not_overrun() }
+  }
+
 pub Pillow is Bytes
 
 // The highest reading so far, and how many days in a row, up to the latest, have read well below
@@ -45,6 +51,11 @@ spec fn rule_holds(readings: [Reading], earliest: Date?) -> Bool {
 }
 
 pub spec fn Pillow.meets_rule(self) -> Bool { rule_holds(@readings, @earliest) }
+
+// Whether the rule failed to hold as of each reading before the latest, by today's earliest day.
+pub spec fn Pillow.has_not_overrun(self) -> Bool {
+  every count in 0..@readings.size { not rule_holds(@readings[..count], @earliest) }
+}
 
 // Whether the last `days` readings are of days in a row, each at least 15% below `high`, and none
 // before the earliest day.
@@ -76,7 +87,11 @@ spec fn is_first_maximum(readings: [Reading], top: Int) -> Bool {
     and every i in top..readings.size { readings[i].depth <= readings[top].depth }
 }
 
-pub fn Pillow.new() -> Pillow { Pillow {} }
+pub fn Pillow.new() -> Pillow {
+  claim result.has_not_overrun()
+
+  Pillow {}
+}
 
 pub fn Pillow.add(edit self, reading: Reading) fails Refusal {
   claim @readings == if succeeds { old @readings + [reading] } else { old @readings }
@@ -100,6 +115,7 @@ pub fn Pillow.retract(edit self, date: Date) -> Reading fails Refusal {
   }
 
   claim if fails { @readings == old @readings }
+  claim if succeeds and (old self).has_not_overrun() { not @meets_rule() }
 
   if @confirmed() is not none { fail Refusal.finished }
   if @readings.last()?.date != date { fail Refusal.not_latest }
@@ -109,6 +125,8 @@ pub fn Pillow.retract(edit self, date: Date) -> Reading fails Refusal {
 // Keeps an early thaw from confirming the peak. The day has to come after every reading, so that
 // moving it back can't turn readings that are already in into seven low days.
 pub fn Pillow.set_earliest(edit self, day: Date) fails Refusal {
+  claim if succeeds { not @meets_rule() and (@progress()?.low_days else 0) == 0 }
+
   if @confirmed() is not none { fail Refusal.finished }
   if @readings.last() is some(last) and day <= last.date { fail Refusal.too_soon }
   @earliest = day
@@ -121,6 +139,11 @@ pub fn Pillow.confirmed(self) -> Confirmed? {
   // Nobody loses to a snowpack that's still growing: each of the last seven days read lower.
   claim if result is some(confirmed) {
     every reading in @readings[@readings.size - 7..] { reading.depth < confirmed.peak.depth }
+  }
+
+  // Nobody is shut out by a thaw before the earliest day, however long it lasts.
+  claim if result is not none and @earliest is some(day) {
+    @readings[@readings.size - 1].date.day_number() >= day.day_number() + 6
   }
 
   progress = try @progress()

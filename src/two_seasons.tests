@@ -37,7 +37,8 @@ test "the seasons try every command that `help` lists" {
 }
 
 // On a full disk, the journal only tries to compact itself if it has grown to about 2 KB. So
-// whether this is logged depends on the total size of everyone's commands, and it's not compared.
+// whether this is logged depends on the total size of everyone's commands. Each season fills the
+// disk once well short of that size, and once well past it, so that every line can be compared.
 const failed_compaction = "journal: compaction failed (full), and will be retried later"
 
 type Transcript { text: Text = "" }
@@ -54,6 +55,21 @@ fn Transcript.probe(edit self) {
   }
 }
 
+fn Transcript.guess_on_full_disk(edit self, guess: Str) {
+  set_disk_fault(:full)
+  @say("ann", "guess {guess}")
+  set_disk_fault(:ok)
+  power_loss()
+  restart()
+  @say("bo", "watch")
+}
+
+fn send_rivals_guesses(entries: Entries) {
+  for turn, guess in entries.rivals {
+    expect send(["cy", "di"][turn % 2], "guess {guess}").starts_with("ok")
+  }
+}
+
 // Plays the season up to its sixth low day, and returns all that was sent to outsiders or printed.
 fn play(entries: Entries) -> Text {
   var transcript = Transcript {}
@@ -61,10 +77,11 @@ fn play(entries: Entries) -> Text {
   transcript.say("bo", "watch")
   open_entries()
   transcript.say("olga", "earliest 2027-02-11\nadd 700 2027-02-09")
-  for turn, guess in entries.rivals {
-    expect send(["cy", "di"][turn % 2], "guess {guess}").starts_with("ok")
-  }
+  send_rivals_guesses(entries)
+  transcript.guess_on_full_disk(entries.ann)
+  expect not since.was_logged(failed_compaction)
 
+  send_rivals_guesses(entries)  // The restart would hide a leak that's only kept in memory.
   transcript.probe()
   transcript.say("ann", "guess {entries.ann}")
   transcript.say("olga", "add 8000 2027-02-10\nretract 2027-02-10\nadd 800 2027-02-10")
@@ -72,12 +89,13 @@ fn play(entries: Entries) -> Text {
   transcript.say("olga", "guess 800 2027-02-10\ndeadline 2027-03-01T10:00:00Z")
   transcript.probe()
 
-  set_disk_fault(:full)
-  transcript.say("ann", "guess {entries.ann}")
-  set_disk_fault(:ok)
-  power_loss()
-  restart()
-  transcript.say("bo", "watch")
+  // These commands take about 4 KB.
+  for _ in 0..30 {
+    transcript.say("olga", "add 1 2027-02-11\nretract 2027-02-11")
+  }
+
+  transcript.guess_on_full_disk(entries.ann)
+  expect since.was_logged(failed_compaction)
   transcript.probe()
 
   scenarios.move_clock(2h)
@@ -95,8 +113,7 @@ fn play(entries: Entries) -> Text {
   }
 
   expect since.was_logged("can't use the contest's data")
-  logged = since.log_lines().filter(line => line != failed_compaction)
-  transcript.text + since.output() + logged.join("\n")
+  transcript.text + since.output() + since.log_lines().join("\n")
 }
 
 // Each season gets a machine and a clock of its own.

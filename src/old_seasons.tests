@@ -1,6 +1,6 @@
-// Opens seasons that were saved by the first build, which had no earliest day and no operator's
-// mark. In each, olga set a far deadline, bo and ann guessed, and olga added 100 mm on 2026-11-01
-// and then 85 mm each day.
+// Opens seasons that were saved by earlier builds. In each, olga set a far deadline, bo and ann
+// guessed, and the readings are 100 mm on 2026-11-01 and then 85 mm each day. The first three are
+// from the first build, which had no earliest day and no operator's mark.
 import codec
 import server/scenarios { checkpoint, send_sigterm, start, write_file }
 import ./main { restart, send, with_server }
@@ -41,6 +41,30 @@ const killed = """
   NDE5NjkyMTY3OCA1MDMgQ4M6dJzpm+qC3zDmPURvbGdhwCkVHl9r9eN4ZAbBTs+CKwifYBkaURlSAwoKMjQwMzIzNDg1NyA1
   NjMgQ4M6dJzpm+qC3zDmPURvbGdhwCkVHsNv9eN4ZAbBTs+CKwifYBkbURlSAwoKMTcxMzEzMDkxMCA2MjMgQ4M6dJzpm+qC
   3zDmPURvbGdhwCkVHmd09eN4ZAbBTs+CKwifYBkcURlSAwo=
+  """
+
+// The build before sheets left these two, on SIGTERM and on a kill. The earliest day is 2026-11-03,
+// ann added the first reading, a typo was retracted, and the latest reading is for 2026-11-04.
+const stopped_before_sheets = """
+  CgoKCgoKCgoKCgoKCgoKCgoKCgoKCgoKCgoKCgoKCgoKCgoKCgoKCgoKCgoKCjI2NzY3NDA4OTYgIzIgNDA1CgozNTQ4MDg0
+  MDcwIDAgU4XfHw4joKefs4H3gjuf4aGkAisIn2AZFlEZ6AMZF1EZUgMZGFEZUgMZGVEZUgMZGFFiRG9sZ2FDYW5ugolL2Wcf
+  AIBfQF4nhAMAgrlOBLICZEJib4KOICLWgisIn2AZFlEZhAMBQ2FuboKOICLWgisIn2AZFlEZ6AMCaME43B8AgF9AXieEA8EV
+  KRkYUcLDXYIrCJ9gGRZRGegDgiCEe/2CKwifYBkWURnoAwDCw12CKwifYBkXURk0IYIghHv9gisIn2AZF1EZNCEAwS+ygisI
+  n2AZF1EZNCHCw12CKwifYBkXURlSA4IghHv9gisIn2AZFlEZ6AMAwsNdgisIn2AZGFEZUgOCIIR7/YIrCJ9gGRZRGegDAcLD
+  XYIrCJ9gGRlRGVIDgiCEe/2CKwifYBkWURnoAwIKCjIxODQyMTM0OTYgMSAK
+  """
+
+const killed_before_sheets = """
+  CjIxODQyMTM0OTYgMSAKCjMwMzQ0MjkyMyAxNSBThd8fDiOgp5+zgfeCO5/hoWDgYIKJS9ln4ACCuU4EsgBgYAoKODM5ODMz
+  OTM1IDY1IFRidWlsZLbUxmF4YmH+CgoyODI2MzQ4MTk0IDY1IEODOnSc6Zvqgt8w5j1Eb2xnYcApFR447UK0eWQGwePLHwCA
+  X0BeJ4QDCgo0NjIxNDY2NiAxNTEgQ4M6dJzpm+qC3zDmPURvbGdhwCkVHtXxQrR5ZAbBXdMZGFEKCjE5ODc1NzA1MjMgMjAx
+  IEODOnSc6Zvqgt8w5j1CYm/Ame8em/VCtHlkBsEYh4IrCJ9gGRZRGYQDCgoxMzA4NzkwMjY3IDI1OSBDgzp0nOmb6oLfMOY9
+  Q2FubsCZ7x5p+EK0eWQGwRiHgisIn2AZFlEZ6AMKCjQ0MDcyOTM0NCAzMTggQ4M6dJzpm+qC3zDmPUNhbm7AKRUeTRv6tHlk
+  BsFOz4IrCJ9gGRZRGegDCgozNjE1NDY2Njg0IDM3NiBDgzp0nOmb6oLfMOY9RG9sZ2HAKRUeiiH6tHlkBsFOz4IrCJ9gGRdR
+  GTQhCgo5MTcwMjIxMTQgNDM2IEODOnSc6Zvqgt8w5j1Eb2xnYcApFR4tJfq0eWQGwaL9GRdRCgo0MTEzMjg1MTcwIDQ4NyBD
+  gzp0nOmb6oLfMOY9RG9sZ2HAKRUemCj6tHlkBsFOz4IrCJ9gGRdRGVIDCgozNjAyODk1NDA2IDU0NyBDgzp0nOmb6oLfMOY9
+  RG9sZ2HAKRUe2iv6tHlkBsFOz4IrCJ9gGRhRGVIDCgo2OTY3Nzg0OCA2MDcgQ4M6dJzpm+qC3zDmPURvbGdhwCkVHm8u+rR5
+  ZAbBTs+CKwifYBkZURlSAwo=
   """
 
 // Stops the server, and replaces its season. The folder has two files, and one is blank.
@@ -105,5 +129,33 @@ test "an old season that was killed opens once its commands may be run by anothe
     start(["DATA_NEW_RULES=1"])
     restart()
     play_last_day()
+  })
+}
+
+test "a season from before sheets keeps its readings, guesses, earliest day and marks" {
+  with_server(() => {
+    if each(false, true) {
+      put_in_place(0, killed_before_sheets)
+      start(["DATA_NEW_RULES=1"])
+    } else {
+      put_in_place(1, stopped_before_sheets)
+    }
+
+    restart()
+    expect send("cy", "status") == """
+        entries close at 9999-01-01T00:00:00Z
+        low days count from 2026-11-03
+        the latest reading is 85.0 mm on 2026-11-04
+      ok the high is 100.0 mm on 2026-11-01, with 2 of 7 low days
+      """
+    for day in 5..=9 {
+      expect send("olga", "add 85 2026-11-0{day}").starts_with("ok")
+    }
+
+    expect send("cy", "results") == """
+        1. ann guessed 100.0 mm on 2026-11-01, off by 0.0 mm and 0 days (acted as operator)
+        2. bo guessed 90.0 mm on 2026-11-01, off by 10.0 mm and 0 days
+      ok 2 guesses, ranked against the peak of 100.0 mm on 2026-11-01
+      """
   })
 }

@@ -1,4 +1,6 @@
 // The season's readings of one snow pillow, and the seven-day rule that confirms its peak.
+part revision
+
 import bytes { Bytes }
 import time { Date }
 import ./refusal { Refusal }

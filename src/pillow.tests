@@ -132,3 +132,58 @@ test "the pillow agrees with a tally that's kept day by day" (season: List<Weath
     }
   }
 }
+
+// Each row is a day and its depth in tenths, if it has one.
+fn rows_of(rows: [(Int, Int?)]) -> Rows {
+  Map.of(rows, ((day, tenths)) => (date_of(day), tenths.map(n => reading_of(day, n).depth)))
+}
+
+fn days_changed(revision: Revision) -> List<Date> { revision.changes.map(change => change.date) }
+
+test "rows add, replace and remove readings, and the days that change are listed in order" {
+  rows = rows_of([(4, 50), (3, none), (9, none), (0, 10), (1, 25), (3, none), (-1, 5)])
+  revision = pillow_of([10, 20, 30, 40]).plan(rows)
+  expect revision.pillow.readings == [
+    reading_of(-1, 5),
+    reading_of(0, 10),
+    reading_of(1, 25),
+    reading_of(2, 30),
+    reading_of(4, 50),
+  ]
+  expect days_changed(revision) == [-1, 1, 3, 4].map(date_of)
+  expect revision.changes[2]
+    == Change { date: date_of(3), before: reading_of(3, 40).depth, after: none }
+}
+
+test "new days after the one that confirms the peak are left out, even a new high" {
+  rows = rows_of([(9, 2000), (7, 850), (8, 850), (10, none)])
+  revision = pillow_of([1000, 850, 850, 850, 850, 850, 850]).plan(rows)
+  expect revision.pillow.confirmed()?.peak == reading_of(0, 1000)
+  expect days_changed(revision) == [date_of(7)]
+  expect revision.rows_left_out == 2
+}
+
+test "rows can't confirm the peak before a reading that's in, unless they remove it" {
+  pillow = pillow_of([1000, 850, 850, 851, 850, 850, 850, 850, 2000])
+  expect pillow.plan(rows_of([(3, 850)])) fails Overrun { confirmed_on: date_of(7) }
+  expect pillow.plan(rows_of([(3, 850), (8, each(2000, 0))])) fails Overrun { .. }
+
+  revision = pillow.plan(rows_of([(3, 850), (8, none), (9, 2000)]))
+  expect revision.pillow.confirmed()?.peak == reading_of(0, 1000)
+  expect days_changed(revision) == [3, 8].map(date_of)
+  expect revision.rows_left_out == 1
+}
+
+test "a high that's mended or removed doesn't make the days after it low" {
+  pillow = pillow_of([1000, 9000, 900, 900, 900, 900, 900, 900])
+  revision = pillow.plan(rows_of([(1, each(some(900), none)), (8, 900)]))
+  expect revision.pillow.progress() == Progress { high: reading_of(0, 1000), low_days: 0 }
+}
+
+test "rows that are left out don't count toward the 10,000 readings" {
+  pillow = Pillow { readings: List.filled_by(9_993, day => reading_of(day, 100)) }
+  melt = rows_of(List.filled_by(9, day => (9_993 + day, some(0))))
+  expect pillow.plan(melt).pillow.readings.size == 10_000
+  snow = rows_of(List.filled_by(8, day => (9_993 + day, some(100))))
+  expect pillow.plan(snow) fails :season_full
+}

@@ -10,9 +10,7 @@ import ./guesses { Estimate, Guess, Guesses, Standing }
 import ./pillow { Pillow, Progress }
 import ./refusal { Refusal }
 import ./roster { Member, Role }
-import ./snow { Reading }
-
-const greatest_utc_offset = 14h
+import ./snow { Reading, has_begun_somewhere }
 
 pub shared port Engine = state_machine.Machine<Contest, Command, Query, Answer, Refusal, Answer>
 
@@ -349,9 +347,4 @@ fn check_role(role: Role, action: Action) fails Refusal {
       if role is not :operator { fail Refusal.not_operator }
     }
   }
-}
-
-// A reading is dated in the pillow's time zone, which the server doesn't know.
-fn has_begun_somewhere(date: time.Date, now: Moment) -> Bool {
-  date.start_of_day() <= now + greatest_utc_offset
 }

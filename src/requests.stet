@@ -3,6 +3,7 @@ import time { Date }
 import ./contest { Action, Topic }
 import ./guesses { Estimate, Guess }
 import ./refusal { Refusal }
+import ./sheet { Line }
 import ./snow { Depth, Millimetres, Reading }
 
 pub type Request = login(token: Text) | watch | help | quit | change(Action) | ask(Topic)
@@ -34,6 +35,18 @@ pub fn parse(line: [u8]) -> Request fails Refusal {
     ("retract", [date]) => :change(:retract_reading(parse_date(date)))
     else => fail Refusal.unknown
   }
+}
+
+// A station's file needn't be UTF-8, as when its header has a degree sign.
+pub fn parse_sheet_line(line: [u8]) -> Line {
+  claim never panics
+
+  text = line.trim().utf8_lossy()
+  if text.is_empty() or text.starts_with("#") or text.starts_with("Date") { return :skipped }
+  [date_field, depth_field] = text.split(',').list() else return :bad(:bad_row)
+  date = parse_date(date_field.trim()) catch _ { return :bad(:bad_date) }
+  if depth_field.is_empty() { return :row(date, none) }
+  :row(date, parse_depth(depth_field.trim()) catch _ { return :bad(:bad_depth) })
 }
 
 fn parse_depth(word: Str) -> Depth fails Refusal {

@@ -19,3 +19,21 @@ test "a date has to exist" {
 test "no line makes the parser panic" (verb: Text, depth: Text, date: Text) {
   _ = parse("{each("add", "guess", verb)} {depth} {date}") catch _ { return }
 }
+
+test "a sheet's blank lines, comments and headers are skipped" {
+  expect parse_sheet_line(each("", " \t", "#", " # 2027-01-06,1", "Date,mm", " Date , a, b"))
+    is :skipped
+  expect parse_sheet_line(['#', 0xb0]) is :skipped
+}
+
+test "a row has two fields, and spaces around them don't matter" {
+  day = parse_date("2027-01-06")
+  expect parse_sheet_line(each("2027-01-06,410.5", " 2027-01-06\t, 410.5 \r"))
+    == :row(day, parse_depth("410.5"))
+  expect parse_sheet_line(each("2027-01-06,", "2027-01-06 ,  ")) == :row(day, none)
+  expect parse_sheet_line(each("2027-01-06", "2027-01-06,410,5", "2027-01-06,1,", "quit"))
+    == :bad(:bad_row)
+  expect parse_sheet_line(each(",", ",1", "date,mm", "410.5,2027-01-06")) == :bad(:bad_date)
+  expect parse_sheet_line("2027-01-06,{each("4 10", "410.55", "-2.5", "NaN")}") == :bad(:bad_depth)
+  expect parse_sheet_line(concat(["2027-01-06,1", [0xff]])) == :bad(:bad_depth)
+}

@@ -1,6 +1,8 @@
 // What's measured and guessed.
 import time { Date }
 
+const greatest_utc_offset = 14h
+
 // Millimetres of water equivalent, held exactly, as whole tenths.
 pub type Millimetres = Decimal(1)
 
@@ -8,3 +10,8 @@ pub type Millimetres = Decimal(1)
 pub type Depth = Millimetres where 0 <= it <= 99_999.9
 
 pub data Reading { date: Date, depth: Depth }
+
+// A reading is dated in the pillow's time zone, which the server doesn't know.
+pub fn has_begun_somewhere(date: Date, now: Moment) -> Bool {
+  date.start_of_day() <= now + greatest_utc_offset
+}

@@ -1,0 +1,48 @@
+// The lines of a station's file, as the operator pastes them between `load` and `end`.
+import time { Date }
+import ./pillow { Rows }
+import ./refusal { Refusal }
+import ./snow { Depth, has_begun_somewhere }
+
+const max_lines = 20_000
+const max_bad_lines_listed = 10
+
+pub type Fault = bad_row | bad_date | bad_depth | future | repeated
+pub type Line = skipped | row(Date, Depth?) | bad(Fault)
+
+pub data BadLine { number: Int, fault: Fault }
+pub data BadSheet { first_lines: List<BadLine> }
+
+pub type Sheet { lines: List<Line> = [], is_too_long: Bool = false }
+
+pub fn Sheet.new() -> Sheet { Sheet {} }
+
+// Lines past the limit aren't kept, so a sheet that never ends can't fill the memory.
+pub fn Sheet.add(edit self, line: Line) {
+  if @lines.size < max_lines { @lines.push(line) } else { @is_too_long = true }
+}
+
+pub fn Sheet.rows(self, now: Moment) -> Rows fails Refusal | BadSheet {
+  if @is_too_long { fail Refusal.season_full }
+  var rows = Rows(), bad_lines = List<BadLine>()
+  for at, line in @lines {
+    if find_fault(line, rows, now) is some(fault) {
+      bad_lines.push(BadLine { number: at + 1, fault })
+      if bad_lines.size == max_bad_lines_listed { break }
+    } else if line is :row(date, depth) {
+      rows[date] = depth
+    }
+  }
+
+  if not bad_lines.is_empty() { fail BadSheet { first_lines: bad_lines } }
+  rows
+}
+
+fn find_fault(line: Line, earlier: Rows, now: Moment) -> Fault? {
+  match line {
+    :skipped => none
+    :bad(fault) => fault
+    :row(date, some(_)) if not has_begun_somewhere(date, now) => :future
+    :row(date, _) => if earlier.has(date) { :repeated } else { none }
+  }
+}

@@ -7,9 +7,10 @@ import time
 import server/state_machine
 import ./entry_period { EntryPeriod, Phase }
 import ./guesses { Estimate, Guess, Guesses, Standing }
-import ./pillow { Pillow, Progress }
+import ./pillow { Overrun, Pillow, Progress, Revision }
 import ./refusal { Refusal }
 import ./roster { Member, Role }
+import ./sheet { BadSheet, Sheet }
 import ./snow { Reading, has_begun_somewhere }
 
 pub shared port Engine = state_machine.Machine<Contest, Command, Query, Answer, Refusal, Answer>
@@ -35,7 +36,15 @@ pub type Action =
   | set_earliest(time.Date)
 
 pub data Query { sender: Member, topic: Topic, received_at: Moment }
-pub type Topic = own_guess | status | readings | results | news(seen: Size?)
+
+pub type Topic =
+  | own_guess
+  | status
+  | readings
+  | results
+  | news(seen: Size?)
+  | may_load
+  | preview(Sheet)
 
 pub type Answer =
   | own_guess(Estimate?)
@@ -44,6 +53,11 @@ pub type Answer =
   | status(Status)
   | readings(List<Reading>)
   | results(Results?)
+  | may_load
+  | previewed(Revision)
+  | bad_sheet(BadSheet)
+  | overrun(Overrun)
+  | refused(Refusal)  // A query can't fail.
 
 // What the operator did, which every member may know.
 pub type News =
@@ -292,7 +306,28 @@ pub fn Contest.look_up(self, query: Query) -> Answer {
     :results => :results(@results())
     :news(some(seen)) if seen < @news.size => :news(@news[seen..], @news.size)
     :news(_) => :news([], @news.size)  // A new watcher has no count yet, and starts from now.
+    :may_load =>
+      @refusal_of_sheets(query.sender.role).map(refusal => Answer.refused(refusal)) else :may_load
+    :preview(sheet) => @preview(query.sender.role, sheet, query.received_at)
   }
+}
+
+fn Contest.refusal_of_sheets(self, role: Role) -> Refusal? {
+  if role is not :operator { return :not_operator }
+  if @pillow.confirmed() is not none { :finished } else { none }
+}
+
+fn Contest.preview(self, role: Role, sheet: Sheet, now: Moment) -> Answer {
+  if @refusal_of_sheets(role) is some(refusal) { return :refused(refusal) }
+  revision = @pillow.plan(sheet.rows(now)) catch failure {
+    return match failure {
+      Refusal(refusal) => :refused(refusal)
+      BadSheet(bad) => :bad_sheet(bad)
+      Overrun(overrun) => :overrun(overrun)
+    }
+  }
+
+  :previewed(revision)
 }
 
 fn Contest.status(self, now: Moment) -> Status {

@@ -30,7 +30,7 @@ fn log_everyone_in() {
   for name in names { log_in(name, name) }
 }
 
-fn log_in(connection: Str, name: Str) {
+pub fn log_in(connection: Str, name: Str) {
   connect(connection)
   expect send(connection, "login token-that-is-for-{name}").starts_with("ok signed in as {name} ")
 }
@@ -85,7 +85,7 @@ test "a reading is refused unless its day is after the last one, and has begun" 
 }
 
 // Adds a peak of 800 mm on 2027-02-10, and then that many low days.
-fn add_peak_and_melt(days: Int) {
+pub fn add_peak_and_melt(days: Int) {
   expect send("olga", "add 800 2027-02-10").starts_with("ok")
   for day in 11..11 + days {
     expect send("olga", "add 680 2027-02-{day}").starts_with("ok")
@@ -140,7 +140,7 @@ test "the operator can move the deadline until it passes" {
 }
 
 // Olga adds that depth for each day from `first` to `last`. This returns the last reply.
-fn add_each_day(depth: Str, month: Str, first: Int, last: Int) -> Text {
+pub fn add_each_day(depth: Str, month: Str, first: Int, last: Int) -> Text {
   var reply = ""
   for day in first..=last {
     reply = send("olga", "add {depth} {month}-{day.zero_pad(2)}")
@@ -370,7 +370,7 @@ test "a watcher hears all that the operator does from then on, and nothing of gu
 }
 
 // Replaces the club's list, and waits until the server has read it.
-fn list_members(list: Str) {
+pub fn list_members(list: Str) {
   write_file("members.txt", list)
   wait(10s)
 }

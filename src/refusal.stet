@@ -17,6 +17,8 @@ pub table Refusal | explanation: Str {
   too_soon        | "that day has to be later than the latest reading"
   future          | "that day hasn't begun yet"
   season_full     | "the season has no room for more readings"
+  bad_sheet       | "mend those lines, and send the sheet again"
+  overrun         | "a later day has a reading, and none can follow the one that confirms the peak"
   unconfirmed     | "the guesses stay hidden until the peak is confirmed"
   finished        | "the peak is confirmed, so the contest is over"
   unavailable     | "nothing was done, so try again later"

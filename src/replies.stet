@@ -4,10 +4,10 @@ import time
 import ./contest { Answer, News, Results, Status }
 import ./entry_period { Phase }
 import ./guesses { Standing }
-import ./pillow { Progress, days_to_confirm }
+import ./pillow { Change, Progress, Revision, days_to_confirm }
 import ./refusal { Refusal }
 import ./roster { Member }
-import ./snow { Reading }
+import ./snow { Depth, Reading }
 
 pub const greeting = "Guess the peak snowpack! Begin with: login TOKEN\n"
 
@@ -24,6 +24,8 @@ pub const help = """
     earliest DATE     operator: set the first day that can count as low
     add DEPTH DATE    operator: add a day's reading
     retract DATE      operator: take back the latest reading
+    load              operator: begin a sheet of rows like 2027-01-06,410.5
+    end               operator: end the sheet, and see what it would change
   ok depths are in mm, like 812.3, and dates are like 2027-03-28
 
   """
@@ -50,6 +52,16 @@ pub fn to_answer(answer: Answer) -> Text {
     }
     :results(some(results)) => describe_results(results)
     :results(none) => to_refusal(:unconfirmed)
+    :may_load => "ok send rows like 2027-01-06,410.5 and then: end\n"
+    :previewed(revision) => describe_preview(revision)
+    :bad_sheet(bad) => {
+      lines = bad.first_lines.map(line => "line {line.number}: {line.fault.name}")
+      indent(lines) + to_refusal(:bad_sheet)
+    }
+    :overrun(overrun) => {
+      "  the peak would be confirmed on {overrun.confirmed_on}\n" + to_refusal(:overrun)
+    }
+    :refused(refusal) => to_refusal(refusal)
   }
 }
 
@@ -84,8 +96,26 @@ fn describe_status(status: Status) -> Text {
   var lines: List<Text> = [describe_entries(status.entries)]
   if status.earliest is some(day) { lines.push(describe_earliest(day)) }
   if status.latest is some(latest) { lines.push("the latest reading is {describe(latest)}") }
-  listing(lines, status.progress.map(describe_progress) else "there are no readings yet")
+  listing(lines, summarize(status.progress))
 }
+
+fn summarize(progress: Progress?) -> Text {
+  progress.map(describe_progress) else "there are no readings yet"
+}
+
+fn describe_preview(revision: Revision) -> Text {
+  if revision.changes.is_empty() { return "ok nothing would change\n" }
+  var lines = revision.changes.map(describe_change)
+  if revision.rows_left_out > 0 { lines.push("rows left out: {revision.rows_left_out}") }
+  days = revision.changes.size.with_noun("day", "days")
+  listing(lines, "would revise {days}; then {summarize(revision.pillow.progress())}")
+}
+
+fn describe_change(change: Change) -> Text {
+  "{change.date}: {describe_depth(change.before)} to {describe_depth(change.after)}"
+}
+
+fn describe_depth(depth: Depth?) -> Text { depth.map(known => "{known} mm") else "none" }
 
 fn describe_results(results: Results) -> Text {
   standings = results.standings
@@ -101,6 +131,6 @@ fn describe_standing(standing: Standing) -> Text {
   "{standing.name} guessed {guess}, off by {error}{mark}"
 }
 
-fn listing(lines: [Text], summary: Str) -> Text {
-  lines.map(line => "  {line}\n").join("") + "ok {summary}\n"
-}
+fn listing(lines: [Text], summary: Str) -> Text { indent(lines) + "ok {summary}\n" }
+
+fn indent(lines: [Text]) -> Text { lines.map(line => "  {line}\n").join("") }

@@ -6,7 +6,15 @@ import ./refusal { Refusal }
 import ./sheet { Line }
 import ./snow { Depth, Millimetres, Reading }
 
-pub type Request = login(token: Text) | watch | help | quit | change(Action) | ask(Topic)
+pub type Request =
+  | login(token: Text)
+  | watch
+  | help
+  | quit
+  | load
+  | end
+  | change(Action)
+  | ask(Topic)
 
 pub fn parse(line: [u8]) -> Request fails Refusal {
   claim never panics
@@ -33,8 +41,17 @@ pub fn parse(line: [u8]) -> Request fails Refusal {
       :change(:add_reading(Reading { depth: parse_depth(depth), date: parse_date(date) }))
     }
     ("retract", [date]) => :change(:retract_reading(parse_date(date)))
+    ("load", []) => :load
+    ("end", []) => :end
     else => fail Refusal.unknown
   }
+}
+
+pub fn is_end(line: [u8]) -> Bool {
+  claim never panics
+
+  request = parse(line) catch _ { return false }
+  request is :end
 }
 
 // A station's file needn't be UTF-8, as when its header has a degree sign.

@@ -11,6 +11,7 @@ import ./replies
 import ./requests { Request }
 import ./room { Room, SeatId }
 import ./roster { Member }
+import ./sheet { Sheet }
 
 const max_line_size = 1024
 
@@ -24,7 +25,13 @@ pub const options: listener.Options = listener.Options {
   evict_when_full: :any_idle,
 }
 
-type Session { seat: SeatId, token: Text? = none, watch: Watch? = none, is_over: Bool = false }
+type Session {
+  seat: SeatId,
+  token: Text? = none,
+  watch: Watch? = none,
+  sheet: Sheet? = none,  // the lines so far, between `load` and `end`
+  is_over: Bool = false,
+}
 
 // How much news a watcher has been sent, and how often the bell had rung when that was fetched.
 type Watch { seen: Size, rings: Int }
@@ -64,6 +71,11 @@ fn converse(edit connection: listener.Connection, seat: SeatId) {
     connection.mark_idle()  // A shutdown doesn't wait for a connection that is between requests.
     line =
       connection.read_line_or(max_line_size, bell.rung, () => session.may_have_news()) else continue
+    if edit session.sheet is some(sheet) and not requests.is_end(line) {
+      sheet.add(requests.parse_sheet_line(line))
+      continue
+    }
+
     if line.trim().is_empty() { continue }
     reply = session.respond(connection.socket, requests.parse(line)) catch refusal {
       session.refuse(refusal)
@@ -87,6 +99,15 @@ fn Session.respond(edit self, socket: net.Conn, request: Request) -> Text {
     :quit => {
       @is_over = true
       "ok goodbye\n"
+    }
+    :load => {
+      answer = ask(@member(socket), :may_load)
+      if answer is :may_load { @sheet = Sheet.new() }
+      replies.to_answer(answer)
+    }
+    :end => {
+      sheet = @sheet.take() else fail Refusal.unknown
+      replies.to_answer(ask(@member(socket), :preview(sheet)))
     }
     :change(action) => replies.to_answer(change(@member(socket), action))
     :ask(topic) => replies.to_answer(ask(@member(socket), topic))

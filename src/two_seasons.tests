@@ -26,6 +26,10 @@ const probes = [
   "earliest 2020-01-01",
   "add 800 2099-01-01",
   "retract 2020-01-01",
+  "load",
+  "2027-02-10,790",  // A player's rows are taken as commands.
+  "2027-02-17,0",
+  "end",
   "mine cy",
 ]
 

@@ -1,0 +1,148 @@
+// Pastes sheets into the real main. Each test begins on 2027-03-01, just after 09:00 UTC.
+import server/scenarios { move_clock, write_bytes }
+import ./main {
+  add_each_day, add_peak_and_melt, appoint, list_members, log_in, receive, send, with_server,
+}
+
+with scenarios
+
+fn load(connection: Str) {
+  expect send(connection, "load") == "ok send rows like 2027-01-06,410.5 and then: end"
+}
+
+// Returns the reply to `end`.
+fn preview(connection: Str, lines: Str) -> Text {
+  load(connection)
+  send(connection, "{lines}\nend")
+}
+
+const station_file = """
+  # Station 12
+  Date,Snow water (mm)
+  2026-03-06, 430
+  2026-03-01,400.0
+  2026-03-02,410
+  2026-03-03,415.5
+  2026-03-05,
+  """
+
+fn preview_station_file() {
+  expect send("olga", "deadline 2040-01-01T00:00:00Z").starts_with("ok")
+  expect send("olga", "earliest 2026-02-01").starts_with("ok")
+  expect send("ann", "guess 500 2026-03-05").starts_with("ok")
+  expect send("bo", "guess 650 2026-03-20").starts_with("ok")
+  for reading in ["400 2026-03-01", "4100 2026-03-02", "420 2026-03-04", "9 2026-03-05"] {
+    expect send("olga", "add {reading}").starts_with("ok")
+  }
+
+  expect send("bo", "watch").starts_with("ok")
+  expect preview("olga", station_file) == """
+      2026-03-02: 4100.0 mm to 410.0 mm
+      2026-03-03: none to 415.5 mm
+      2026-03-05: 9.0 mm to none
+      2026-03-06: none to 430.0 mm
+    ok would revise 4 days; then the high is 430.0 mm on 2026-03-06, with 0 of 7 low days
+    """
+}
+
+test "a preview lists the changes by date, and makes none" {
+  with_server(() => {
+    preview_station_file()
+    expect receive("bo") == ""
+    expect send("bo", "status")
+      .ends_with("ok the high is 4100.0 mm on 2026-03-02, with 2 of 7 low days")
+    expect preview("olga", each("", "2026-03-01,400", "2026-03-03,")) == "ok nothing would change"
+    expect preview("olga", "2026-03-01,\n2026-03-02,\n2026-03-04,\n2026-03-05,")
+      .ends_with("ok would revise 4 days; then there are no readings yet")
+  })
+}
+
+fn preview_bad_lines() {
+  lines =
+    "2026-03-07,440\n# note\n2026-03-08,-2.5\n2026-02-30,1\n2026-03-07,440\n2099-01-01,5\nstatus"
+  expect preview("olga", lines) == """
+      line 3: bad_depth
+      line 4: bad_date
+      line 5: repeated
+      line 6: future
+      line 7: bad_row
+    error bad_sheet: mend those lines, and send the sheet again
+    """
+}
+
+test "a sheet's lines get no reply until `end`, and then lines are commands again" {
+  with_server(() => {
+    preview_bad_lines()
+    expect send("olga", "end").starts_with("error unknown:")
+    load("olga")
+    expect send("olga", "\r\nquit\r\nload\r\nend now\r\nadd 1 2027-01-01\r") == ""
+    expect send("olga", " END \r").starts_with("  line 2: bad_row\n  line 3: bad_row\n  line 4:")
+    expect send("olga", "readings") == "ok 0 readings"
+  })
+}
+
+test "a sheet is judged under the present earliest day" {
+  with_server(() => {
+    has_earliest = each(false, true)
+    if has_earliest { expect send("olga", "earliest 2026-03-03").starts_with("ok") }
+    expect send("olga", "add 100 2026-03-01").starts_with("ok")
+    _ = add_each_day("85", "2026-03", 2, 7)
+    expect send("olga", "add 86 2026-03-08").starts_with("ok")
+    summary = if has_earliest {
+      "the high is 100.0 mm on 2026-03-01, with 6 of 7 low days"
+    } else {
+      "the peak is confirmed at 100.0 mm on 2026-03-01"
+    }
+
+    expect preview("olga", "2026-03-08,85")
+      == "  2026-03-08: 86.0 mm to 85.0 mm\nok would revise 1 day; then {summary}"
+  })
+}
+
+test "after a refused `load`, lines are ordinary commands" {
+  with_server(() => {
+    add_peak_and_melt(7)
+    (name, reason) = each(("ann", "not_operator"), ("olga", "finished"))
+    expect send(name, "load").starts_with("error {reason}:")
+    expect send(name, each("2027-02-18,1", "end")).starts_with("error unknown:")
+    expect send(name, "mine") == "ok you haven't guessed"
+  })
+}
+
+test "`end` refuses a player, and then a finished contest, before it looks at the sheet" {
+  with_server(() => {
+    appoint(["ann", "bo"])
+    for name in ["ann", "bo"] {
+      load(name)
+      expect send(name, "nonsense") == ""
+    }
+
+    add_peak_and_melt(7)
+    appoint(["bo"])
+    expect send("ann", "end").starts_with("error not_operator:")
+    expect send("bo", "end").starts_with("error finished:")
+    expect send(each("ann", "bo"), "mine") == "ok you haven't guessed"
+  })
+}
+
+test "a token that's taken off the list can't end its sheet" {
+  with_server(() => {
+    load("olga")
+    list_members("ann 0 token-that-is-for-ann\n")
+    reply = write_bytes("olga", "2027-02-01,1\nend\n", 1s)
+    expect reply.bytes().starts_with("error bad_token:") and reply.is_closed()
+  })
+}
+
+test "a sheet is judged by the season and the clock at `end`, and a watcher gets news meanwhile" {
+  with_server(() => {
+    log_in("olga's phone", "olga")
+    expect send("olga", "watch").starts_with("ok")
+    load("olga")
+    expect send("olga", "2027-03-02,5") == ""
+    move_clock(1h)  // It's now the 2nd in Kiribati.
+    expect send("olga's phone", "add 4 2027-03-02").starts_with("ok")
+    expect receive("olga").starts_with("news added 4.0 mm")
+    expect send("olga", "end").starts_with("  2027-03-02: 4.0 mm to 5.0 mm\nok would revise 1 day;")
+  })
+}

@@ -7,7 +7,7 @@ import time
 import server/state_machine
 import ./entry_period { EntryPeriod, Phase }
 import ./guesses { Estimate, Guess, Guesses, Standing }
-import ./pillow { Overrun, Pillow, Progress, Revision }
+import ./pillow { Change, Overrun, Pillow, Preview, Progress, Revision }
 import ./refusal { Refusal }
 import ./roster { Member, Role }
 import ./sheet { BadSheet, Sheet }
@@ -34,6 +34,7 @@ pub type Action =
   | add_reading(Reading)
   | retract_reading(time.Date)
   | set_earliest(time.Date)
+  | apply_sheet(Preview?)  // the one that the sender's connection holds, if any
 
 pub data Query { sender: Member, topic: Topic, received_at: Moment }
 
@@ -54,7 +55,7 @@ pub type Answer =
   | readings(List<Reading>)
   | results(Results?)
   | may_load
-  | previewed(Revision)
+  | previewed(Revision, to_apply: Preview?)
   | bad_sheet(BadSheet)
   | overrun(Overrun)
   | refused(Refusal)  // A query can't fail.
@@ -65,6 +66,7 @@ pub type News =
   | added(Reading, Progress)
   | retracted(Reading)
   | earliest_set(time.Date)
+  | revised(List<Change>, Progress?)
 
 pub data Status { entries: Phase, earliest: time.Date?, latest: Reading?, progress: Progress? }
 pub data Results { peak: Reading, standings: List<Standing> }
@@ -243,6 +245,10 @@ pub fn Contest.execute(edit self, command: Command) -> Answer fails Refusal {
       @pillow.set_earliest(day)
       @announce(sender, :earliest_set(day))
     }
+    :apply_sheet(preview) => {
+      changes = @pillow.revise(preview else fail Refusal.no_sheet)
+      @announce(sender, :revised(changes, @pillow.progress()))
+    }
   }
 }
 
@@ -319,15 +325,18 @@ fn Contest.refusal_of_sheets(self, role: Role) -> Refusal? {
 
 fn Contest.preview(self, role: Role, sheet: Sheet, now: Moment) -> Answer {
   if @refusal_of_sheets(role) is some(refusal) { return :refused(refusal) }
-  revision = @pillow.plan(sheet.rows(now)) catch failure {
-    return match failure {
+  {
+    rows = sheet.rows(now)
+    revision = @pillow.plan(rows)
+    if revision.changes.is_empty() { return :previewed(revision, none) }
+    :previewed(revision, Preview { pillow: @pillow, rows })
+  } catch failure {
+    match failure {
       Refusal(refusal) => :refused(refusal)
       BadSheet(bad) => :bad_sheet(bad)
       Overrun(overrun) => :overrun(overrun)
     }
   }
-
-  :previewed(revision)
 }
 
 fn Contest.status(self, now: Moment) -> Status {
@@ -378,7 +387,11 @@ spec fn Contest.has_results(self, results: Results) -> Bool {
 fn check_role(role: Role, action: Action) fails Refusal {
   match action {
     :submit_guess(_) => if role is not :player { fail Refusal.not_player }
-    :set_deadline(_) | :add_reading(_) | :retract_reading(_) | :set_earliest(_) => {
+    :set_deadline(_)
+        | :add_reading(_)
+        | :retract_reading(_)
+        | :set_earliest(_)
+        | :apply_sheet(_) => {
       if role is not :operator { fail Refusal.not_operator }
     }
   }

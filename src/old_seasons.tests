@@ -148,10 +148,12 @@ test "a season from before sheets keeps its readings, guesses, earliest day and 
         the latest reading is 85.0 mm on 2026-11-04
       ok the high is 100.0 mm on 2026-11-01, with 2 of 7 low days
       """
-    for day in 5..=9 {
+    for day in 5..=8 {
       expect send("olga", "add 85 2026-11-0{day}").starts_with("ok")
     }
 
+    last_day = each("add 85 2026-11-09", "load\n2026-11-09,85\nend\napply")
+    expect send("olga", last_day).ends_with("confirmed at 100.0 mm on 2026-11-01")
     expect send("cy", "results") == """
         1. ann guessed 100.0 mm on 2026-11-01, off by 0.0 mm and 0 days (acted as operator)
         2. bo guessed 90.0 mm on 2026-11-01, off by 10.0 mm and 0 days

@@ -1,7 +1,9 @@
 // Pastes sheets into the real main. Each test begins on 2027-03-01, just after 09:00 UTC.
-import server/scenarios { move_clock, write_bytes }
+import time
+import server/scenarios { kill, move_clock, write_bytes }
 import ./main {
-  add_each_day, add_peak_and_melt, appoint, list_members, log_in, receive, send, with_server,
+  add_each_day, add_peak_and_melt, appoint, list_members, log_in, receive, restart, send,
+  with_server,
 }
 
 with scenarios
@@ -144,5 +146,160 @@ test "a sheet is judged by the season and the clock at `end`, and a watcher gets
     expect send("olga's phone", "add 4 2027-03-02").starts_with("ok")
     expect receive("olga").starts_with("news added 4.0 mm")
     expect send("olga", "end").starts_with("  2027-03-02: 4.0 mm to 5.0 mm\nok would revise 1 day;")
+  })
+}
+
+// One row for each of `count` days.
+fn rows_from(first: Str, count: Int, depth: Str) -> Text {
+  day = time.Date.read(first) else panic("that's a date")
+  List.filled_by(count, i => "{day.plus_days(i) else panic("that's a date")},{depth}").join("\n")
+}
+
+fn apply_station_file() {
+  revised = "revised 4 days; the high is 430.0 mm on 2026-03-06, with 0 of 7 low days"
+  expect send("olga", "apply") == "ok {revised}"
+  expect receive("bo") == """
+    news 2026-03-02: 4100.0 mm to 410.0 mm
+    news 2026-03-03: none to 415.5 mm
+    news 2026-03-05: 9.0 mm to none
+    news 2026-03-06: none to 430.0 mm
+    news {revised}
+    """
+  expect send("olga", "apply").starts_with("error no_sheet:")
+  kill()
+  restart()
+  expect send("ann", "readings") == """
+      400.0 mm on 2026-03-01
+      410.0 mm on 2026-03-02
+      415.5 mm on 2026-03-03
+      420.0 mm on 2026-03-04
+      430.0 mm on 2026-03-06
+    ok 5 readings
+    """
+  expect preview("olga", station_file) == "ok nothing would change"
+}
+
+fn overtake_a_preview() {
+  expect preview("olga", "2026-03-07,440").contains("ok would revise 1 day;")
+  log_in("olga's phone", "olga")
+  expect send("olga's phone", "apply").starts_with("error no_sheet:")
+  expect send("olga's phone", "add 500 2026-03-07").starts_with("ok")
+  expect send("olga", "apply").starts_with("error stale:")
+  expect send("olga", "readings").contains("  500.0 mm on 2026-03-07\n")
+}
+
+fn fill_a_gap_in_a_thaw() {
+  _ = add_each_day("425", "2026-03", 8, 10)
+  _ = add_each_day("425", "2026-03", 12, 14)
+  expect send("olga", "add 600 2026-03-15").starts_with("ok")
+  expect preview("olga", "2026-03-11,425")
+    .starts_with("  the peak would be confirmed on 2026-03-14\nerror overrun:")
+  expect preview("olga", "2026-03-11,425.1").contains("ok would revise 1 day;")
+  expect send("olga", "apply")
+    == "ok revised 1 day; the high is 600.0 mm on 2026-03-15, with 0 of 7 low days"
+}
+
+fn confirm_by_sheet() {
+  appoint(["ann", "bo"])
+  changes = List.filled_by(7, i => "  2026-03-{16 + i}: none to 510.0 mm\n").join("")
+  confirmed = "the peak is confirmed at 600.0 mm on 2026-03-15"
+  for name in ["ann", "bo"] {
+    expect preview(name, "{rows_from("2026-03-16", 8, "510")}\n2026-03-24,700")
+      == "{changes}  rows left out: 2\nok would revise 7 days; then {confirmed}"
+  }
+
+  expect send("cy", "results").starts_with("error unconfirmed:")
+  expect send("ann", "apply") == "ok revised 7 days; {confirmed}"
+  expect send("bo", "apply").starts_with("error finished:")
+  expect send("olga", "load").starts_with("error finished:")
+  expect send("cy", "results") == """
+      1. bo guessed 650.0 mm on 2026-03-20, off by 50.0 mm and 5 days
+      2. ann guessed 500.0 mm on 2026-03-05, off by 100.0 mm and 10 days (acted as operator)
+    ok 2 guesses, ranked against the peak of 600.0 mm on 2026-03-15
+    """
+}
+
+test "a season is mended by sheets, and then confirmed by one" {
+  with_server(() => {
+    preview_station_file()
+    apply_station_file()
+    expect send("ann", "load").starts_with("error not_operator:")
+    preview_bad_lines()
+    expect send("olga", "apply").starts_with("error no_sheet:")
+    overtake_a_preview()
+    fill_a_gap_in_a_thaw()
+    confirm_by_sheet()
+  })
+}
+
+test "a sheet can fill the season, and then has to remove a day to add one" {
+  with_server(() => {
+    expect preview("olga", rows_from("1990-01-01", 10_000, "100"))
+      .contains("2017-05-18: none to 100.0 mm\nok would revise 10,000 days;")
+    expect send("olga", "apply")
+      == "ok revised 10,000 days; the high is 100.0 mm on 1990-01-01, with 0 of 7 low days"
+    expect preview("olga", "2017-05-19,100").starts_with("error season_full:")
+    expect preview("olga", "2017-05-19,100\n1990-01-01,").ends_with(
+      "ok would revise 2 days; then the high is 100.0 mm on 1990-01-02, with 0 of 7 low days"
+    )
+  })
+}
+
+test "a preview is discarded by `apply`, `load`, `login` or hanging up, even if that's refused" {
+  with_server(() => {
+    appoint(["ann"])
+    expect preview("ann", "2027-02-01,1").contains("ok would revise")
+    match each(0..7) {
+      0 => expect send("ann", "login token-that-is-for-ann").starts_with("ok")
+      1 => expect preview("ann", "nonsense").contains("error bad_sheet:")
+      2 => {
+        appoint([])
+        expect send("ann", each("load", "apply")).starts_with("error not_operator:")
+        appoint(["ann"])
+      }
+      3 => {
+        expect send("olga", "add 5 2027-02-01").starts_with("ok")
+        expect send("ann", "apply").starts_with("error stale:")
+        expect send("olga", "retract 2027-02-01").starts_with("ok")
+      }
+      4 => {
+        expect preview("ann", "") == "ok nothing would change"
+        expect send("olga", "earliest 2027-02-01").starts_with("ok")
+      }
+      5 => {
+        scenarios.close("ann")
+        log_in("ann", "ann")
+      }
+      else => restart()
+    }
+
+    expect send("ann", "apply").starts_with("error no_sheet:")
+    expect send("ann", "readings") == "ok 0 readings"
+  })
+}
+
+test "a preview is stale just while the readings or the earliest day differ" {
+  with_server(() => {
+    expect send("olga", "earliest 2027-02-05\nadd 5 2027-02-01").count("ok ") == 2
+    expect preview("olga", "2027-01-01,1").contains("ok would revise")
+    (meanwhile, outcome) = each(
+      ("add 6 2027-02-02", "error stale:"),
+      ("retract 2027-02-01", "error stale:"),
+      ("retract 2027-02-01\nadd 5.1 2027-02-01", "error stale:"),
+      ("earliest 2027-02-06", "error stale:"),
+      ("earliest 2027-02-06\nearliest 2027-02-05", "ok revised 1 day;"),
+      ("add 6 2027-02-02\nretract 2027-02-02", "ok revised 1 day;"),
+      ("deadline 2040-01-01T00:00:00Z\nstatus\nend\nhelp", "ok revised 1 day;"),
+    )
+    _ = send("olga", meanwhile)
+    expect send("olga", "apply").starts_with(outcome)
+  })
+}
+
+test "`apply` refuses a player, and then a finished contest, before it looks for a preview" {
+  with_server(() => {
+    add_peak_and_melt(7)
+    expect send("ann", "apply").starts_with("error not_operator:")
+    expect send("olga", "apply").starts_with("error finished:")
   })
 }

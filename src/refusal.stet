@@ -19,6 +19,8 @@ pub table Refusal | explanation: Str {
   season_full     | "the season has no room for more readings"
   bad_sheet       | "mend those lines, and send the sheet again"
   overrun         | "a later day has a reading, and none can follow the one that confirms the peak"
+  no_sheet        | "this connection has no preview with changes, so begin with: load"
+  stale           | "the readings or the earliest day have changed, so send the sheet again"
   unconfirmed     | "the guesses stay hidden until the peak is confirmed"
   finished        | "the peak is confirmed, so the contest is over"
   unavailable     | "nothing was done, so try again later"

@@ -26,6 +26,7 @@ pub const help = """
     retract DATE      operator: take back the latest reading
     load              operator: begin a sheet of rows like 2027-01-06,410.5
     end               operator: end the sheet, and see what it would change
+    apply             operator: make those changes
   ok depths are in mm, like 812.3, and dates are like 2027-03-28
 
   """
@@ -45,7 +46,7 @@ pub fn to_answer(answer: Answer) -> Text {
     :own_guess(some(guess)) => "ok your guess is {guess.depth} mm on {guess.date}\n"
     :own_guess(none) => "ok you haven't guessed\n"
     :announced(news) => "ok {describe_news(news)}\n"
-    :news(unseen, _) => unseen.map(news => "news {describe_news(news)}\n").join("")
+    :news(unseen, _) => unseen.map(to_news).join("")
     :status(status) => describe_status(status)
     :readings(readings) => {
       listing(readings.map(describe), readings.size.with_noun("reading", "readings"))
@@ -53,7 +54,7 @@ pub fn to_answer(answer: Answer) -> Text {
     :results(some(results)) => describe_results(results)
     :results(none) => to_refusal(:unconfirmed)
     :may_load => "ok send rows like 2027-01-06,410.5 and then: end\n"
-    :previewed(revision) => describe_preview(revision)
+    :previewed(revision, _) => describe_preview(revision)
     :bad_sheet(bad) => {
       lines = bad.first_lines.map(line => "line {line.number}: {line.fault.name}")
       indent(lines) + to_refusal(:bad_sheet)
@@ -65,6 +66,12 @@ pub fn to_answer(answer: Answer) -> Text {
   }
 }
 
+fn to_news(news: News) -> Text {
+  last_line = "news {describe_news(news)}\n"
+  :revised(changes, _) = news else return last_line
+  changes.map(change => "news {describe_change(change)}\n").join("") + last_line
+}
+
 fn describe(reading: Reading) -> Text { "{reading.depth} mm on {reading.date}" }
 
 fn describe_news(news: News) -> Text {
@@ -73,6 +80,7 @@ fn describe_news(news: News) -> Text {
     :added(reading, progress) => "added {describe(reading)}; {describe_progress(progress)}"
     :retracted(reading) => "retracted {describe(reading)}"
     :earliest_set(day) => describe_earliest(day)
+    :revised(changes, progress) => "revised {count_days(changes)}; {summarize(progress)}"
   }
 }
 
@@ -107,9 +115,11 @@ fn describe_preview(revision: Revision) -> Text {
   if revision.changes.is_empty() { return "ok nothing would change\n" }
   var lines = revision.changes.map(describe_change)
   if revision.rows_left_out > 0 { lines.push("rows left out: {revision.rows_left_out}") }
-  days = revision.changes.size.with_noun("day", "days")
-  listing(lines, "would revise {days}; then {summarize(revision.pillow.progress())}")
+  summary = summarize(revision.pillow.progress())
+  listing(lines, "would revise {count_days(revision.changes)}; then {summary}")
 }
+
+fn count_days(changes: [Change]) -> Text { changes.size.with_noun("day", "days") }
 
 fn describe_change(change: Change) -> Text {
   "{change.date}: {describe_depth(change.before)} to {describe_depth(change.after)}"

@@ -13,6 +13,7 @@ pub type Request =
   | quit
   | load
   | end
+  | apply
   | change(Action)
   | ask(Topic)
 
@@ -43,6 +44,7 @@ pub fn parse(line: [u8]) -> Request fails Refusal {
     ("retract", [date]) => :change(:retract_reading(parse_date(date)))
     ("load", []) => :load
     ("end", []) => :end
+    ("apply", []) => :apply
     else => fail Refusal.unknown
   }
 }

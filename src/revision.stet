@@ -12,6 +12,19 @@ pub data Revision { pillow: Pillow, changes: List<Change>, rows_left_out: Size }
 // The rows would confirm the peak on a day that the readings have already gone past.
 pub data Overrun { confirmed_on: Date }
 
+// Rows that were previewed, and the pillow as it was then.
+pub data Preview { pillow: Pillow, rows: Rows }
+
+// The same rows on the same pillow make the changes that were previewed. It's compared by value, so
+// a reading that was added and retracted since then doesn't matter.
+pub fn Pillow.revise(edit self, preview: Preview) -> List<Change> fails Refusal {
+  if @confirmed() is not none { fail Refusal.finished }
+  if self != preview.pillow { fail Refusal.stale }
+  revision = @plan(preview.rows) catch Overrun(_) { fail Refusal.overrun }
+  @readings = revision.pillow.readings
+  revision.changes
+}
+
 pub fn Pillow.plan(self, rows: Rows) -> Revision fails Refusal | Overrun {
   var record = overlay(@readings, rows)
   later = record.split_off(count_until_confirmed(record, @earliest))

@@ -6,6 +6,7 @@ import server/listener
 import server/state_machine
 import ./bell { Bell }
 import ./contest { Action, Answer, Command, Engine, Query, Topic }
+import ./pillow { Preview }
 import ./refusal { Refusal }
 import ./replies
 import ./requests { Request }
@@ -29,7 +30,8 @@ type Session {
   seat: SeatId,
   token: Text? = none,
   watch: Watch? = none,
-  sheet: Sheet? = none,  // the lines so far, between `load` and `end`
+  sheet: Sheet? = none,      // the lines so far, between `load` and `end`
+  preview: Preview? = none,  // what `apply` would apply
   is_over: Bool = false,
 }
 
@@ -89,6 +91,7 @@ fn Session.respond(edit self, socket: net.Conn, request: Request) -> Text {
   match request {
     :login(token) => {
       @token = none
+      @preview = none
       member = roster.identify(socket, token)
       @token = token
       Room.seat_member(@seat, member.name)
@@ -101,13 +104,20 @@ fn Session.respond(edit self, socket: net.Conn, request: Request) -> Text {
       "ok goodbye\n"
     }
     :load => {
+      @preview = none
       answer = ask(@member(socket), :may_load)
       if answer is :may_load { @sheet = Sheet.new() }
       replies.to_answer(answer)
     }
     :end => {
       sheet = @sheet.take() else fail Refusal.unknown
-      replies.to_answer(ask(@member(socket), :preview(sheet)))
+      answer = ask(@member(socket), :preview(sheet))
+      if answer is :previewed(_, to_apply) { @preview = to_apply }
+      replies.to_answer(answer)
+    }
+    :apply => {
+      preview = @preview.take()
+      replies.to_answer(change(@member(socket), :apply_sheet(preview)))
     }
     :change(action) => replies.to_answer(change(@member(socket), action))
     :ask(topic) => replies.to_answer(ask(@member(socket), topic))

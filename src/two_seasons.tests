@@ -26,6 +26,7 @@ const probes = [
   "earliest 2020-01-01",
   "add 800 2099-01-01",
   "retract 2020-01-01",
+  "apply",  // The login before these has discarded any preview.
   "load",
   "2027-02-10,790",  // A player's rows are taken as commands.
   "2027-02-17,0",
@@ -89,6 +90,7 @@ fn play(entries: Entries) -> Text {
   transcript.probe()
   transcript.say("ann", "guess {entries.ann}")
   transcript.say("olga", "add 8000 2027-02-10\nretract 2027-02-10\nadd 800 2027-02-10")
+  transcript.say("olga", "load\n2027-02-08,750\n2027-02-09,790\nend\napply")
   transcript.say("ann", "guess {entries.ann}")
   transcript.say("olga", "guess 800 2027-02-10\ndeadline 2027-03-01T10:00:00Z")
   transcript.probe()
@@ -112,7 +114,9 @@ fn play(entries: Entries) -> Text {
   restart()
 
   // The season went as planned, so that the comparison covers all of it.
-  for part in ["error closed:", "news retracted", "6 of 7 low days", "error unconfirmed:"] {
+  for part in [
+    "error closed:", "news retracted", "news revised", "6 of 7 low days", "error unconfirmed:",
+  ] {
     expect transcript.text.contains(part)
   }
 

@@ -12,6 +12,9 @@ type Offset = Int where -1 <= it <= 1
 type Spell = Int where 1 <= it <= 6
 type Lead = Int where -2 <= it <= 8
 type Weather = snow | hold | near_miss | melt
+type DayFromNext = Int where -9 <= it <= 2
+type SheetRows = List<(DayFromNext, Weather?)> where it.size <= 5
+type LowDays = Int where 0 <= it <= 9
 type Stop = clean | killed | power_cut
 
 type Step =
@@ -23,6 +26,8 @@ type Step =
   | thaw(days: Spell)
   | miss_a_day
   | retract
+  | paste(SheetRows, then: LowDays, applies: Bool)
+  | apply
   | hand_over(Player?)
   | stop(Stop)
 
@@ -41,6 +46,9 @@ fn Point.date(self) -> time.Date { date_of(@day) }
 fn Point.typed(self) -> Text { "{millimetres(@tenths)} {@date()}" }
 fn Point.shown(self) -> Text { "{millimetres(@tenths)} mm on {@date()}" }
 
+// The season when a sheet was previewed, and what it was to become.
+data Promise { readings: List<Point>, earliest: Int?, revised: List<Point>, changes: List<Text> }
+
 // The deadline is at half past its hour, so the seconds that the steps take don't matter.
 type Model {
   readings: List<Point> = [],
@@ -48,6 +56,7 @@ type Model {
   earliest: Int? = none,
   on_duty: Text = "olga",  // who sends the operator's commands
   have_acted: List<Text> = [],
+  promises: Map<Text, Promise> = Map(),  // by connection
   next_day: Int = 0,
   hour: Int = 9,
   deadline_hour: Int = 10,
@@ -165,16 +174,18 @@ fn Model.set_earliest(edit self, day: Int) {
   @expect_announced(line, "low days count from {date_of(day)}")
 }
 
-fn Model.add(edit self, weather: Weather) {
+fn Model.tenths_after(self, weather: Weather) -> Int {
   high = @high().tenths
-  tenths = match weather {
+  match weather {
     :snow => high + 1
     :hold => high
     :near_miss => high * 17 / 20 + 1
     :melt => high * 17 / 20
   }
+}
 
-  reading = Point { tenths, day: @next_day }
+fn Model.add(edit self, weather: Weather) {
+  reading = Point { tenths: @tenths_after(weather), day: @next_day }
   line = "add {reading.typed()}"
   if @is_over() { return expect_refused(@on_duty, line, "finished") }
   @readings.push(reading)
@@ -189,6 +200,77 @@ fn Model.retract(edit self) {
   _ = @readings.pop()
   @next_day = latest.day
   @expect_announced(line, "retracted {latest.shown()}")
+}
+
+fn shown_depth(tenths: Int?) -> Text { tenths.map(known => "{millimetres(known)} mm") else "none" }
+
+// Plays the revised season from its first day, and returns the reply to `end`.
+fn Model.preview(edit self, rows: Map<Int, Int?>) -> Text {
+  present = Map.of(@readings, reading => (reading.day, reading.tenths))
+  var replay = Model { earliest: @earliest }, changes = List<Text>(), left_out = 0
+  for day in Set.of(present.keys() + rows.keys()).keys().sorted() {
+    before = present.get(day)
+    after = if rows.has(day) { rows[day] } else { before }
+    if replay.is_over() and after is not none {
+      if before is not none {
+        last = replay.readings[replay.readings.size - 1]
+        return "  the peak would be confirmed on {last.date()}\nerror overrun"
+      }
+
+      left_out += 1
+      continue
+    }
+
+    if after is some(tenths) { replay.readings.push(Point { tenths, day }) }
+    if before != after {
+      changes.push("{date_of(day)}: {shown_depth(before)} to {shown_depth(after)}")
+    }
+  }
+
+  if changes.is_empty() { return "ok nothing would change" }
+  @promises[@on_duty] = Promise {
+    readings: @readings,
+    earliest: @earliest,
+    revised: replay.readings,
+    changes,
+  }
+
+  listed = changes.map(change => "  {change}\n").join("")
+  omitted = if left_out == 0 { "" } else { "  rows left out: {left_out}\n" }
+  "{listed}{omitted}ok would revise {changes.size.with_noun("day")}; then {replay.progress()}"
+}
+
+// The sheet has those rows, and a low day on each other day of those that come next.
+fn Model.paste(edit self, drawn: SheetRows, low_days: Int) {
+  _ = @promises.swap_remove(@on_duty)
+  if @is_over() { return expect_refused(@on_duty, "load", "finished") }
+  var rows = Map<Int, Int?>()
+  for day in reverse @next_day..@next_day + low_days { rows[day] = @tenths_after(:melt) }
+  for (offset, weather) in drawn {
+    rows[@next_day + offset] = weather.map(kind => @tenths_after(kind))
+  }
+
+  lines = rows.map((day, tenths) => "{date_of(day)},{tenths.map(millimetres) else ""}\n")
+  expect send(@on_duty, "load").starts_with("ok send rows")
+  reply = send(@on_duty, "{lines.join("")}end")
+  expect reply.cut_text(": a later day").0 == @preview(rows)
+  expect receive("di") == ""
+}
+
+fn Model.apply(edit self) {
+  held = @promises.swap_remove(@on_duty)
+  if @is_over() { return expect_refused(@on_duty, "apply", "finished") }
+  promise = held else return expect_refused(@on_duty, "apply", "no_sheet")
+  if promise.readings != @readings or promise.earliest != @earliest {
+    return expect_refused(@on_duty, "apply", "stale")
+  }
+
+  @readings = promise.revised
+  if @readings.last() is some(latest) { @next_day = latest.day + 1 }
+  revised = "revised {promise.changes.size.with_noun("day")}; {@progress()}"
+  expect send(@on_duty, "apply") == "ok {revised}"
+  expect receive("di") == (promise.changes + [revised]).map(news => "news {news}").join("\n")
+  @have_acted.push(@on_duty)
 }
 
 fn Model.take_step(edit self, step: Step) {
@@ -206,6 +288,11 @@ fn Model.take_step(edit self, step: Step) {
     :thaw(days) => for _ in 0..days { @add(:melt) }
     :miss_a_day => @next_day += 1
     :retract => @retract()
+    :paste(rows, low_days, applies) => {
+      @paste(rows, low_days)
+      if applies { @apply() }
+    }
+    :apply => @apply()
     :hand_over(player) => {
       @on_duty = player?.name else "olga"
       appoint([@on_duty])
@@ -213,6 +300,7 @@ fn Model.take_step(edit self, step: Step) {
     :stop(how) => {
       if how is :killed { kill() } else if how is :power_cut { power_loss() }
       restart()
+      @promises.clear()
       expect send("di", "watch") == "ok watching for news"
     }
   }
@@ -247,6 +335,22 @@ fn play(steps: [Step]) {
 }
 
 test "the server agrees with a plain model of a season" (steps: Steps) { play(steps) }
+
+// Few generated seasons have a thaw that one row could complete.
+test "the server agrees with the model on sheets that mend a broken thaw" (
+  last_day: Weather?,
+  other_row: (DayFromNext, Weather?),
+  then: LowDays,
+) {
+  play([
+    :add(:snow),
+    :thaw(3),
+    :add(:near_miss),
+    :thaw(3),
+    :add(:snow),
+    :paste([(-5, :melt), (-1, last_day), other_row], then, true),
+  ])
+}
 
 test "the order of tied guesses outlasts any kind of stop" {
   stop = Step.stop(each(Stop.all))

@@ -1,9 +1,10 @@
 // Pastes sheets into the real main. Each test begins on 2027-03-01, just after 09:00 UTC.
+import tasks
 import time
-import server/scenarios { kill, move_clock, write_bytes }
+import server/scenarios { kill, move_clock, power_loss, set_disk_fault, write_bytes }
 import ./main {
-  add_each_day, add_peak_and_melt, appoint, list_members, log_in, receive, restart, send,
-  with_server,
+  add_each_day, add_peak_and_melt, appoint, list_members, log_in, open_entries, receive, restart,
+  send, with_server,
 }
 
 with scenarios
@@ -301,5 +302,73 @@ test "`apply` refuses a player, and then a finished contest, before it looks for
     add_peak_and_melt(7)
     expect send("ann", "apply").starts_with("error not_operator:")
     expect send("olga", "apply").starts_with("error finished:")
+  })
+}
+
+test "a preview changes nothing, even after the deadline, and needs no room on the disk" {
+  with_server(() => {
+    open_entries()
+    move_clock(24h)
+    set_disk_fault(each(:ok, :full), optional: true)  // Nothing should run into it.
+    expect preview("olga", "2027-02-01,1").contains("ok would revise")
+    set_disk_fault(:ok)
+    move_clock(-24h)
+    expect send("ann", "guess 800 2027-02-10").starts_with("ok")
+  })
+}
+
+test "whatever fails, a sheet is applied whole and marks its sender, or does neither" {
+  with_server(() => {
+    open_entries()
+    expect send("ann", "guess 800 2027-02-10").starts_with("ok")
+    add_peak_and_melt(1)
+    appoint(["ann"])
+    before = send("cy", "readings")
+    sheet = "2027-02-09,5\n2027-02-10,810\n2027-02-11,"
+    expect preview("ann", sheet).contains("ok would revise 3 days;")
+    reply = simulate(() => send("ann", "apply"))
+
+    power_loss()
+    restart()
+    after = send("cy", "readings")
+    was_applied = after == "  5.0 mm on 2027-02-09\n  810.0 mm on 2027-02-10\nok 2 readings"
+    expect was_applied or (after == before and not reply.starts_with("ok"))
+    if reply.starts_with("error unavailable:") { expect not was_applied }
+    expect (preview("olga", sheet) == "ok nothing would change") == was_applied
+
+    _ = preview("olga", rows_from("2027-02-12", 7, "0"))
+    expect send("olga", "apply").contains("the peak is confirmed")
+    expect send("cy", "results").contains("(acted as operator)") == was_applied
+  })
+}
+
+test "of sheets and a reading that race, no sheet is applied after another change" {
+  with_server(() => {
+    appoint(["ann", "bo"])
+    expect send("di", "watch").starts_with("ok")
+    expect preview("ann", rows_from("2027-02-01", 2, "1")).contains("ok would revise")
+    expect preview("bo", rows_from("2027-02-02", 2, "2")).contains("ok would revise")
+    requests = [("ann", "apply"), ("bo", "apply"), ("olga", "add 3 2027-02-04"), ("cy", "readings")]
+    heard = simulate(only: [], () => tasks.map(requests, ((from, line)) => send(from, line)))
+
+    (readings, news) = if heard[0].starts_with("ok") {
+      (
+        "  1.0 mm on 2027-02-01\n  1.0 mm on 2027-02-02\n",
+        "news 2027-02-01: none to 1.0 mm\nnews 2027-02-02: none to 1.0 mm\nnews revised 2 days;",
+      )
+    } else if heard[1].starts_with("ok") {
+      (
+        "  2.0 mm on 2027-02-02\n  2.0 mm on 2027-02-03\n",
+        "news 2027-02-02: none to 2.0 mm\nnews 2027-02-03: none to 2.0 mm\nnews revised 2 days;",
+      )
+    } else {
+      ("", "news added 3.0 mm")
+    }
+
+    expect heard[..2].count(reply => reply.starts_with("error stale:"))
+      == if readings.is_empty() { 2 } else { 1 }
+    expect send("cy", "readings").starts_with("{readings}  3.0 mm on 2027-02-04\nok ")
+    expect heard[3] == "ok 0 readings" or heard[3].starts_with(readings)
+    expect receive("di").starts_with(news)
   })
 }

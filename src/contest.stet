@@ -1,6 +1,6 @@
 // The contest's state, with the commands that change it and the queries that read it. Commands are
 // logged and run again after a restart, so nothing here uses a port.
-part secrecy
+part secrecy, previews
 
 import bytes { Bytes }
 import time
@@ -183,6 +183,20 @@ pub fn Contest.execute(edit self, command: Command) -> Answer fails Refusal {
     @pillow.earliest == day and result is :announced(:earliest_set(told)) and told == day
   }
 
+  // A sheet is applied just if the season is as it was when it was previewed, and then whole. The
+  // announcement lists every day that changed. `applies_as_previewed` ties that to the preview.
+  claim if succeeds and command.action is :apply_sheet(held) {
+    may_operate
+      and held is some(preview)
+      and preview.pillow == old @pillow
+      and @pillow.follows_rows(before, preview.rows)
+      and @pillow.has_not_overrun()
+      and result is :announced(:revised(changes, summary))
+      and pillow.are_the_changes(changes, before, @pillow.readings)
+      and (summary is none) == @pillow.readings.is_empty()
+      and if summary is some(progress) { @pillow.is_true_progress(progress) }
+  }
+
   // Nothing else changes the readings, the earliest day or the deadline, or ends the entries early.
   claim if fails or command.action is :submit_guess(_) | :set_deadline(_) | :set_earliest(_) {
     @pillow.readings == before
@@ -198,11 +212,12 @@ pub fn Contest.execute(edit self, command: Command) -> Answer fails Refusal {
 
   claim @entry_period.has_ended == (is_late or old @entry_period.has_ended)
 
-  // Only adding a reading can confirm the peak. A new contest meets the condition, and so all do.
+  // Only adding a reading or applying a sheet can confirm the peak, and no reading follows the one
+  // that does. A new contest meets the condition, and so all do.
   claim if (old @pillow).has_not_overrun() {
     @pillow.has_not_overrun()
       and if @pillow.meets_rule() and not (old @pillow).meets_rule() {
-        succeeds and command.action is :add_reading(_)
+        succeeds and command.action is :add_reading(_) | :apply_sheet(_)
       }
   }
 
@@ -303,6 +318,25 @@ pub fn Contest.look_up(self, query: Query) -> Answer {
   // A new watcher will be given just what comes after this.
   claim if query.topic is :news(none) {
     result is :news(unseen, total) and unseen.is_empty() and total == @news.size
+  }
+
+  // Only an operator may begin or end a sheet, and only until the peak is confirmed.
+  claim if query.topic is :may_load | :preview(_) {
+    if query.sender.role is :player {
+      result is :refused(:not_operator)
+    } else if @pillow.meets_rule() {
+      result is :refused(:finished)
+    } else {
+      (result is :may_load) == (query.topic is :may_load)
+    }
+  }
+
+  // A preview is of the rows that the sheet has, and can be applied just if it has changes.
+  claim if result is :previewed(revision, to_apply) {
+    query.topic is :preview(sheet)
+      and (to_apply is none) == revision.changes.is_empty()
+      and pillow.are_the_changes(revision.changes, @pillow.readings, revision.pillow.readings)
+      and if to_apply is some(preview) { sheet.has_just(preview.rows, query.received_at) }
   }
 
   match query.topic {

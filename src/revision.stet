@@ -15,9 +15,66 @@ pub data Overrun { confirmed_on: Date }
 // Rows that were previewed, and the pillow as it was then.
 pub data Preview { pillow: Pillow, rows: Rows }
 
+spec fn depth_of(readings: [Reading], date: Date) -> Depth? {
+  readings.first_where(reading => reading.date == date)?.depth
+}
+
+// What a day is to read, which is its row if it has one, and otherwise what it reads now.
+spec fn depth_wanted(readings: [Reading], rows: Rows, date: Date) -> Depth? {
+  if rows.has(date) { rows[date] } else { depth_of(readings, date) }
+}
+
+spec fn is_in_order(readings: [Reading]) -> Bool {
+  every j in 0..readings.size {
+    every i in 0..j { readings[i].date < readings[j].date }
+  }
+}
+
+spec fn has_no_repeats(readings: [Reading]) -> Bool {
+  every j in 0..readings.size {
+    every i in 0..j { readings[i].date != readings[j].date }
+  }
+}
+
+// Each day reads as the rows want it to. The exception is a day after the peak is confirmed, which
+// has no reading, and loses none that the rows didn't remove.
+pub spec fn Pillow.follows_rows(self, before: [Reading], rows: Rows) -> Bool {
+  every date: Date {
+    wanted = depth_wanted(before, rows, date)
+    if @meets_rule() and date > @readings[@readings.size - 1].date {
+      wanted is none or depth_of(before, date) is none
+    } else {
+      depth_of(@readings, date) == wanted
+    }
+  }
+}
+
+// The changes are true, and list each day that differs once, in order of date.
+pub spec fn are_the_changes(changes: [Change], before: [Reading], after: [Reading]) -> Bool {
+  every change in changes {
+    change.before == depth_of(before, change.date)
+      and change.after == depth_of(after, change.date)
+      and change.before != change.after
+  }
+    and every date: Date {
+      depth_of(before, date) == depth_of(after, date)
+        or any change in changes { change.date == date }
+    }
+    and every i in 1..changes.size { changes[i - 1].date < changes[i].date }
+}
+
 // The same rows on the same pillow make the changes that were previewed. It's compared by value, so
 // a reading that was added and retracted since then doesn't matter.
 pub fn Pillow.revise(edit self, preview: Preview) -> List<Change> fails Refusal {
+  claim if fails { identical(self, old self) }
+  claim if succeeds {
+    preview.pillow == old self
+      and @earliest == old @earliest
+      and @has_not_overrun()
+      and @follows_rows(old @readings, preview.rows)
+      and are_the_changes(result, old @readings, @readings)
+  }
+
   if @confirmed() is not none { fail Refusal.finished }
   if self != preview.pillow { fail Refusal.stale }
   revision = @plan(preview.rows) catch Overrun(_) { fail Refusal.overrun }
@@ -26,11 +83,44 @@ pub fn Pillow.revise(edit self, preview: Preview) -> List<Change> fails Refusal 
 }
 
 pub fn Pillow.plan(self, rows: Rows) -> Revision fails Refusal | Overrun {
+  claim never panics
+  claim if succeeds {
+    result.pillow.earliest == @earliest
+      and result.pillow.readings.size <= 10_000
+      and result.pillow.has_not_overrun()
+      and result.pillow.follows_rows(@readings, rows)
+      and are_the_changes(result.changes, @readings, result.pillow.readings)
+  }
+
+  // Just the days after the peak is confirmed are left out, and nothing is refused without cause.
+  spec wanted = overlay(@readings, rows)
+  claim if succeeds {
+    result.rows_left_out == wanted.size - result.pillow.readings.size
+  }
+
+  claim if fails Refusal(refusal) { refusal is :season_full and wanted.size > 10_000 }
+  claim if fails Overrun(overrun) {
+    any count in 1..wanted.size {
+      rule_holds(wanted[..count], @earliest)
+        and every fewer in 0..count { not rule_holds(wanted[..fewer], @earliest) }
+        and wanted[count - 1].date == overrun.confirmed_on
+        and any later in wanted[count..] { depth_of(@readings, later.date) is not none }
+    }
+  }
+
   var record = overlay(@readings, rows)
+  spec whole = record
   later = record.split_off(count_until_confirmed(record, @earliest))
   overrun_days = later.count(reading => depth_on(@readings, reading.date) is not none)
   if record.size + overrun_days > max_readings { fail Refusal.season_full }
   if overrun_days > 0 { fail Overrun { confirmed_on: record[record.size - 1].date } }
+  prove every reading in later { depth_of(@readings, reading.date) is none }
+  prove whole == record + later
+  prove every date: Date {
+    depth_of(record, date) == depth_of(whole, date)
+      or (depth_of(record, date) is none and any reading in later { reading.date == date })
+  }
+
   Revision {
     changes: changes_on(rows.keys(), @readings, record),
     pillow: Pillow { ..self, readings: record },
@@ -39,20 +129,50 @@ pub fn Pillow.plan(self, rows: Rows) -> Revision fails Refusal | Overrun {
 }
 
 fn overlay(readings: [Reading], rows: Rows) -> List<Reading> {
+  proved require is_in_order(readings)
+  claim is_in_order(result)
+  claim every date: Date { depth_of(result, date) == depth_wanted(readings, rows, date) }
+
   var record = readings.filter(reading => not rows.has(reading.date))
+  prove every reading in readings { depth_of(readings, reading.date) == reading.depth }
+  prove is_in_order(record)
   for date, cell in rows {
+    invariant has_no_repeats(record)
+    invariant every reading in record {
+      depth_wanted(readings, rows, reading.date) == reading.depth and not _rest.has(reading.date)
+    }
+
+    invariant every day: Date {
+      depth_wanted(readings, rows, day) is none
+        or _rest.has(day)
+        or any reading in record { reading.date == day }
+    }
+
     if cell is some(depth) { record.push(Reading { date, depth }) }
   }
 
   record.sort_by(reading => reading.date)
+  prove has_no_repeats(record)
+  prove every reading in record { depth_wanted(readings, rows, reading.date) == reading.depth }
+  prove every day: Date {
+    depth_wanted(readings, rows, day) is none or any reading in record { reading.date == day }
+  }
+
   record
 }
 
 // Counts the readings up to the one with which the rule first holds, or all of them if it never
 // does. Each day is judged by the high so far, since a later one couldn't have been known.
 fn count_until_confirmed(readings: [Reading], earliest: Date?) -> Size {
+  claim result <= readings.size
+  claim result == readings.size or rule_holds(readings[..result], earliest)
+  claim every count in 0..result { not rule_holds(readings[..count], earliest) }
+
   var top: Size = 0
   for at, reading in readings {
+    invariant if at == 0 { top == 0 } else { is_first_maximum(readings[..at], top) }
+    invariant every count in 0..=at { not rule_holds(readings[..count], earliest) }
+
     if reading.depth > readings[top].depth { top = at }
     low_days = count_low_days(readings[..at + 1], readings[top].depth, earliest)
     if low_days >= days_to_confirm { return at + 1 }
@@ -62,8 +182,28 @@ fn count_until_confirmed(readings: [Reading], earliest: Date?) -> Size {
 }
 
 fn changes_on(days: [Date], readings: [Reading], revised: [Reading]) -> List<Change> {
+  proved require is_in_order(readings), is_in_order(revised)
+  proved require every j in 0..days.size {
+    every i in 0..j { days[i] != days[j] }
+  }
+
+  proved require every date: Date {
+    days.has(date) or depth_of(readings, date) == depth_of(revised, date)
+  }
+
+  claim are_the_changes(result, readings, revised)
+
   var changes = List<Change>()
-  for date in days.sorted() {
+  in_order = days.sorted()
+  prove every date: Date { in_order.has(date) == days.has(date) }
+  for at, date in in_order {
+    invariant every day in in_order[..at] {
+      depth_of(readings, day) == depth_of(revised, day)
+        or any change in changes { change.date == day }
+    }
+
+    invariant every change in changes { at > 0 and change.date <= in_order[at - 1] }
+
     change = Change { date, before: depth_on(readings, date), after: depth_on(revised, date) }
     if change.before != change.after { changes.push(change) }
   }
@@ -72,6 +212,8 @@ fn changes_on(days: [Date], readings: [Reading], revised: [Reading]) -> List<Cha
 }
 
 fn depth_on(readings: [Reading], date: Date) -> Depth? {
+  claim if is_in_order(readings) { result == depth_of(readings, date) }
+
   found = try readings.get(readings.partition_point(reading => reading.date < date))
   if found.date == date { found.depth } else { none }
 }

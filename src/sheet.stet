@@ -22,10 +22,32 @@ pub fn Sheet.add(edit self, line: Line) {
   if @lines.size < max_lines { @lines.push(line) } else { @is_too_long = true }
 }
 
+// No line is bad, none was dropped, and the rows are those of the lines, with no day left out or
+// made up. No depth is for a day that hasn't begun, even 14 hours ahead of UTC.
+pub spec fn Sheet.has_just(self, rows: Rows, now: Moment) -> Bool {
+  not @is_too_long
+    and every line in @lines {
+      match line {
+        :skipped => true
+        :bad(_) => false
+        :row(date, depth) => rows.has(date)
+          and rows[date] == depth
+          and (depth is none or (24 * date.day_number() - 14) * 3_600_000_000 <= now.micros())
+      }
+    }
+    and every date, _ in rows {
+      any line in @lines { line is :row(day, _) and day == date }
+    }
+}
+
 pub fn Sheet.rows(self, now: Moment) -> Rows fails Refusal | BadSheet {
+  claim if succeeds { @has_just(result, now) }
+
   if @is_too_long { fail Refusal.season_full }
   var rows = Rows(), bad_lines = List<BadLine>()
   for at, line in @lines {
+    invariant if bad_lines.is_empty() { Sheet { lines: @lines[..at] }.has_just(rows, now) }
+
     if find_fault(line, rows, now) is some(fault) {
       bad_lines.push(BadLine { number: at + 1, fault })
       if bad_lines.size == max_bad_lines_listed { break }

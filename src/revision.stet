@@ -115,7 +115,6 @@ pub fn Pillow.plan(self, rows: Rows) -> Revision fails Refusal | Overrun {
   if record.size + overrun_days > max_readings { fail Refusal.season_full }
   if overrun_days > 0 { fail Overrun { confirmed_on: record[record.size - 1].date } }
   prove every reading in later { depth_of(@readings, reading.date) is none }
-  prove whole == record + later
   prove every date: Date {
     depth_of(record, date) == depth_of(whole, date)
       or (depth_of(record, date) is none and any reading in later { reading.date == date })
@@ -134,8 +133,6 @@ fn overlay(readings: [Reading], rows: Rows) -> List<Reading> {
   claim every date: Date { depth_of(result, date) == depth_wanted(readings, rows, date) }
 
   var record = readings.filter(reading => not rows.has(reading.date))
-  prove every reading in readings { depth_of(readings, reading.date) == reading.depth }
-  prove is_in_order(record)
   for date, cell in rows {
     invariant has_no_repeats(record)
     invariant every reading in record {
@@ -171,7 +168,6 @@ fn count_until_confirmed(readings: [Reading], earliest: Date?) -> Size {
   var top: Size = 0
   for at, reading in readings {
     invariant if at == 0 { top == 0 } else { is_first_maximum(readings[..at], top) }
-    invariant every count in 0..=at { not rule_holds(readings[..count], earliest) }
 
     if reading.depth > readings[top].depth { top = at }
     low_days = count_low_days(readings[..at + 1], readings[top].depth, earliest)

@@ -33,7 +33,7 @@ The owner has settled these:
 
 ## Other rules
 - No guess is accepted until the operator sets a deadline, and one that arrives exactly at the deadline is late.
-- The operator can move the deadline to any future time, until it passes. Once a guess or an operator's command has arrived after it, and the disk could save that, setting the server's clock back doesn't reopen the entries.
+- The operator can move the deadline to any future time, until it passes. Once a guess or an operator's command has arrived after it, and the disk could save that, setting the server's clock back doesn't reopen the entries. `load` and `end` save nothing, so they don't count.
 - A peak that's confirmed before the deadline closes the entries.
 - A reading dated before the earliest day is never a low day. It's still listed, and can still be the high and the peak.
 - The operator can set or move the earliest day until the peak is confirmed, even after the deadline. It may be in the future, and has to be later than the latest reading, so setting it puts any partial count back to 0. Retracting readings leaves it where it is.

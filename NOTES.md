@@ -1,10 +1,7 @@
 # Notes
 
 ## Open questions about the spec
-The ticket for sheets leaves these open, and the program does as follows:
-- **Which refusal wins when a sheet earns several?** After `not_operator` and `finished`, it's the first of: over 20,000 lines (`season_full`), `bad_sheet`, over 10,000 readings (`season_full`) and `overrun`.
-- **Do rows that are left out count toward the 10,000 readings?** No, since the sheet wouldn't leave them.
-- **Is a line of over 1,024 bytes just a bad line?** No. It closes the connection, as it does outside a sheet, even if it's a comment.
+- **Should `status` give the middle guess before the peak is confirmed?** The ticket doesn't say when, and all its cases come after. The program leaves the line out until then, even after the deadline, since it would break rule 1. The middle of one guess is that guess, either of two guessers could work out the other's, and in a club of any size a player could find other people's figures by moving their own. If the newsletter needs it sooner, the owner has to relax rule 1 and the spec.
 
 The owner has settled these:
 - **An early thaw needn't end the contest.** The operator can set the earliest day that counts as low, which amends the spec's seven-day rule (rule 2). A season that never sets it can still be ended by a week's thaw in October.
@@ -17,6 +14,9 @@ The owner has settled these:
 - **If the maximum is read twice, the first day is the peak.**
 - **A guess may be changed before the deadline,** and counts as submitted when it was changed.
 - **"No log" means what the server prints.** The data folder holds the guesses. Only the server's account can read it, but it isn't encrypted.
+- **A sheet that earns several refusals gets the first of these:** `not_operator`, `finished`, over 20,000 lines (`season_full`), `bad_sheet`, over 10,000 readings (`season_full`) and `overrun`.
+- **Rows that are left out don't count toward the 10,000 readings,** since the sheet wouldn't leave them.
+- **A line of over 1,024 bytes closes the connection in a sheet too,** even if it's a comment.
 
 ## Rules that must always hold
 1. Until the peak is confirmed, nobody learns my guess from a reply or the log, and no reply says how close any guess is.
@@ -30,6 +30,8 @@ The owner has settled these:
 9. A sheet is applied whole, exactly as its preview showed, or not at all, whatever else is sent and whatever restarts the server.
 10. After a sheet, the season stands just as if its readings had been added day by day under the present earliest day.
 11. Until `apply`, a sheet changes nothing that any member can see.
+12. The club's middle guess gives the true medians of the guessed depths and dates, and the true count of guesses.
+13. The middle guess isn't an entry, and changes nobody's rank.
 
 ## Other rules
 - No guess is accepted until the operator sets a deadline, and one that arrives exactly at the deadline is late.
@@ -41,6 +43,7 @@ The owner has settled these:
 - An operator can't guess, and sees no more of the guesses than a player does. A name is an operator's if any of its lines in the members' file has role 1.
 - A member has acted as operator once a `deadline`, `earliest`, `add`, `retract` or `apply` of theirs is accepted, before or after they guessed. That stays if the reading is retracted, their role changes back or their name leaves the list. Holding the role, previewing a sheet or being refused doesn't count, and a command that a build without the mark accepted may not.
 - A guess belongs to a name, as it's spelled in the members' file. It survives a new token, and is still ranked if the name is taken off the list.
+- The middle guess counts each guess once, as it was last changed. Equal guesses by different members each count, and so does that of someone who acted as operator or whose name has left the list.
 - A reading is for a day that has begun in some time zone. `add` takes them in order of date, and a sheet can mend an earlier day or fill a gap.
 - The reading that confirms the peak can't be retracted, since the guesses are out. No more readings are taken after it.
 - A bad line's reason is the first that fits of `bad_row` (not two fields), `bad_date`, `bad_depth`, `future` (a depth for a day that hasn't begun by `end`) and `repeated` (an earlier good row has that day). `end` lists the first ten.

@@ -9,5 +9,6 @@ limits src/main.stet
   // This gets a guess out of its seal, and contest.stet only asks for the sender's.
   only src/contest may use src/guesses.Guesses.held_by
 
-  // This unseals every guess. Elsewhere, it could be given the peak of a made-up pillow.
+  // These unseal every guess. Elsewhere, they could be given the peak of a made-up pillow.
   only src/contest may use src/guesses.Guesses.rank
+  only src/contest may use src/guesses.Guesses.middle

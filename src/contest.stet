@@ -6,7 +6,7 @@ import bytes { Bytes }
 import time
 import server/state_machine
 import ./entry_period { EntryPeriod, Phase }
-import ./guesses { Estimate, Guess, Guesses, Standing }
+import ./guesses { Estimate, Guess, Guesses, MiddleGuess, Standing }
 import ./pillow { Change, Overrun, Pillow, Preview, Progress, Revision }
 import ./refusal { Refusal }
 import ./roster { Member, Role }
@@ -68,7 +68,14 @@ pub type News =
   | earliest_set(time.Date)
   | revised(List<Change>, Progress?)
 
-pub data Status { entries: Phase, earliest: time.Date?, latest: Reading?, progress: Progress? }
+pub data Status {
+  entries: Phase,
+  earliest: time.Date?,
+  latest: Reading?,
+  middle_guess: MiddleGuess?,
+  progress: Progress?,
+}
+
 pub data Results { peak: Reading, standings: List<Standing> }
 
 pub fn Contest.new() -> Contest {
@@ -374,11 +381,13 @@ fn Contest.preview(self, role: Role, sheet: Sheet, now: Moment) -> Answer {
 }
 
 fn Contest.status(self, now: Moment) -> Status {
-  entries = if @pillow.confirmed() is none { @entry_period.phase(now) } else { Phase.closed }
+  confirmed = @pillow.confirmed()
+  entries = if confirmed is none { @entry_period.phase(now) } else { Phase.closed }
   Status {
     entries,
     earliest: @pillow.earliest,
     latest: @pillow.readings.last(),
+    middle_guess: if confirmed is some(evidence) { @guesses.middle(evidence) } else { none },
     progress: @pillow.progress(),
   }
 }

@@ -2,6 +2,7 @@
 import bytes { Bytes }
 import time { Date }
 import ./contest { Engine }
+import ./median { median }
 import ./pillow { Confirmed }
 import ./snow { Depth, Millimetres, Reading }
 
@@ -60,6 +61,18 @@ fn out_of_numbers() -> never { panic("there have been 2^63 submissions") }
 pub fn Guesses.held_by(self, name: Str) -> Estimate? { (try @by_name.get(name)).guess.open() }
 
 pub spec fn Guesses.submission_of(self, name: Str) -> Int? { @by_name.get(name)?.submission }
+
+// The median depth and the median date, which needn't be of the same guess.
+pub data MiddleGuess { estimate: Estimate, count: Size }
+
+// Returns none if nobody guessed. A median gives guesses away, so it needs a confirmed peak too.
+pub fn Guesses.middle(self, _confirmed: Confirmed) -> MiddleGuess? {
+  if @by_name.is_empty() { return none }
+  tenths = median(@by_name.map((_, entry) => entry.guess.open().depth.units))
+  day = median(@by_name.map((_, entry) => Int(entry.guess.open().date.day_number())))
+  estimate = Estimate { depth: Millimetres.units(tenths), date: Date.from_day_number(day) }
+  MiddleGuess { estimate, count: @by_name.size }
+}
 
 pub data Standing {
   name: Text,

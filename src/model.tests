@@ -105,7 +105,31 @@ fn Model.status(self) -> Text {
 
   earliest = @earliest.map(day => "  low days count from {date_of(day)}\n") else ""
   latest = @readings.last().map(last => "  the latest reading is {last.shown()}\n") else ""
-  "  entries {entries}\n{earliest}{latest}ok {@progress()}"
+  "  entries {entries}\n{earliest}{latest}{@middle_guess()}ok {@progress()}"
+}
+
+fn Model.middle_guess(self) -> Text {
+  if not @is_over() or @guesses.is_empty() { return "" }
+  middle = Point {
+    tenths: middle_of(@guesses.map(((_, guess)) => guess.tenths)),
+    day: middle_of(@guesses.map(((_, guess)) => guess.day)),
+  }
+
+  count = @guesses.size.with_noun("guess", "guesses")
+  "  the club's middle guess is {middle.shown()}, from {count}\n"
+}
+
+// Strikes out the least and the greatest until one or two are left, and then closes in from both.
+fn middle_of(values: [Int]) -> Int {
+  var left = values.sorted()
+  while left.size > 2 { left = copy left[1..left.size - 1] }
+  var low = left[0], high = left[left.size - 1]
+  while high - low > 1 {
+    low += 1
+    high -= 1
+  }
+
+  low
 }
 
 fn Model.results(self) -> Text {

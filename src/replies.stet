@@ -3,7 +3,7 @@
 import time
 import ./contest { Answer, News, Results, Status }
 import ./entry_period { Phase }
-import ./guesses { Standing }
+import ./guesses { Estimate, MiddleGuess, Standing }
 import ./pillow { Change, Progress, Revision, days_to_confirm }
 import ./refusal { Refusal }
 import ./roster { Member }
@@ -43,7 +43,7 @@ pub fn to_answer(answer: Answer) -> Text {
   claim never panics
 
   match answer {
-    :own_guess(some(guess)) => "ok your guess is {guess.depth} mm on {guess.date}\n"
+    :own_guess(some(guess)) => "ok your guess is {describe_guess(guess)}\n"
     :own_guess(none) => "ok you haven't guessed\n"
     :announced(news) => "ok {describe_news(news)}\n"
     :news(unseen, _) => unseen.map(to_news).join("")
@@ -104,8 +104,17 @@ fn describe_status(status: Status) -> Text {
   var lines: List<Text> = [describe_entries(status.entries)]
   if status.earliest is some(day) { lines.push(describe_earliest(day)) }
   if status.latest is some(latest) { lines.push("the latest reading is {describe(latest)}") }
+  if status.middle_guess is some(middle) { lines.push(describe_middle_guess(middle)) }
   listing(lines, summarize(status.progress))
 }
+
+fn describe_middle_guess(middle: MiddleGuess) -> Text {
+  "the club's middle guess is {describe_guess(middle.estimate)}, from {count_guesses(middle.count)}"
+}
+
+fn describe_guess(guess: Estimate) -> Text { "{guess.depth} mm on {guess.date}" }
+
+fn count_guesses(count: Size) -> Text { count.with_noun("guess", "guesses") }
 
 fn summarize(progress: Progress?) -> Text {
   progress.map(describe_progress) else "there are no readings yet"
@@ -130,12 +139,12 @@ fn describe_depth(depth: Depth?) -> Text { depth.map(known => "{known} mm") else
 fn describe_results(results: Results) -> Text {
   standings = results.standings
   lines = List.filled_by(standings.size, i => "{i + 1}. {describe_standing(standings[i])}")
-  count = standings.size.with_noun("guess", "guesses")
+  count = count_guesses(standings.size)
   listing(lines, "{count}, ranked against the peak of {describe(results.peak)}")
 }
 
 fn describe_standing(standing: Standing) -> Text {
-  guess = "{standing.guess.depth} mm on {standing.guess.date}"
+  guess = describe_guess(standing.guess)
   error = "{standing.depth_error} mm and {standing.days_off.with_noun("day", "days")}"
   mark = if standing.acted_as_operator { " (acted as operator)" } else { "" }
   "{standing.name} guessed {guess}, off by {error}{mark}"

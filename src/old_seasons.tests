@@ -67,6 +67,24 @@ const killed_before_sheets = """
   ZAbBTs+CKwifYBkZURlSAwo=
   """
 
+// The build before the middle guess left these two, after a sheet of the peak and six low days.
+const stopped_after_sheet = """
+  CgoKCgoKCgoKCgoKCgoKCgoKCgoKCgoKCgoKCgoKCgoKCgoKCgoKCgoKCgoKCgo0MzQyNjYwNTcgIzIgMzE3CgoyMDk0MDc0
+  NyAwIFOF3x8OI6Cnn7OB94I7n+GhpwIrCJ9gGRZRGegDGRdRGVIDGRhRGVIDGRlRGVIDGRpRGVIDGRtRGVIDGRxRGVID4GFE
+  b2xnYYKJS9lnHwCAX0BeJ4QDAIK5TgSyAmRCYm+CjiAi1oIrCJ9gGRZRGYQDAUNhbm6CjiAi1oIrCJ9gGRZRGegDAmLBONwf
+  AIBfQF4nhAPCzUenAysIp2Z7xxkWURnoA+AZF1EZUgPgGRhRGVID4BkZURlSA+AZGlEZUgPgGRtRGVID4BkcURlSA+CCIIR7
+  /YIrCJ9gGRZRGegDBgoKMjE4NDIxMzQ5NiAxIAo=
+  """
+
+const killed_after_sheet = """
+  CjIxODQyMTM0OTYgMSAKCjMwMzQ0MjkyMyAxNSBThd8fDiOgp5+zgfeCO5/hoWDgYIKJS9ln4ACCuU4EsgBgYAoKMTYyNTgx
+  NTg2IDY1IFRidWlsZEF0GGVperkQCgoyOTIzODQ1MDcxIDY1IEODOnSc6Zvqgt8w5j1Eb2xnYcApFR6LD0cUemQGwePLHwCA
+  X0BeJ4QDCgoxODg4NTg4MzQ0IDE1MSBDgzp0nOmb6oLfMOY9QmJvwJnvHoMRRxR6ZAbBGIeCKwifYBkWURmEAwoKMjE4Mjgy
+  NTY1IDIwOSBDgzp0nOmb6oLfMOY9Q2FubsCZ7x6zEkcUemQGwRiHgisIn2AZFlEZ6AMKCjQwNTA0NTAzMzUgMjY3IEODOnSc
+  6Zvqgt8w5j1Eb2xnYcApFR7jE0cUemQGwX62gt8fr5mCO5/hoWDgbhkWURnoAxkXURlSAxkYURlSAxkZURlSAxkaURlSAxkb
+  URlSAxkcURlSAwo=
+  """
+
 // Stops the server, and replaces its season. The folder has two files, and one is blank.
 fn put_in_place(file_number: Int, base64: Str) {
   send_sigterm()
@@ -159,5 +177,21 @@ test "a season from before sheets keeps its readings, guesses, earliest day and 
         2. bo guessed 90.0 mm on 2026-11-01, off by 10.0 mm and 0 days
       ok 2 guesses, ranked against the peak of 100.0 mm on 2026-11-01
       """
+  })
+}
+
+test "a season from before the middle guess gets one when its peak is confirmed" {
+  with_server(() => {
+    if each(false, true) {
+      put_in_place(0, killed_after_sheet)
+      start(["DATA_NEW_RULES=1"])
+    } else {
+      put_in_place(1, stopped_after_sheet)
+    }
+
+    restart()
+    play_last_day()
+    expect send("cy", "status")
+      .contains("\n  the club's middle guess is 95.0 mm on 2026-11-01, from 2 guesses\n")
   })
 }

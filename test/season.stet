@@ -84,8 +84,12 @@ fn play_last_day(port: net.Port) {
   _ = operator.ask(add_command(days - 1))
   if operator.ask("readings").size != days { panic("readings were lost") }
 
+  // The players guessed each whole number of millimetres from 9,992 to 19,991.
+  middle_guess =
+    "  the club's middle guess is 14991.5 mm on {date_of(days - 8)}, from 10,000 guesses"
   tasks.each(edit audience, (_, watcher) => {
     if not watcher.next_line().contains("the peak is confirmed") { panic("a watcher wasn't told") }
+    if watcher.ask("status").last() != middle_guess { panic("the middle guess is wrong") }
     standings = watcher.ask("results")
     if standings.size != players { panic("guesses were lost") }
     for i, line in standings {

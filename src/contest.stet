@@ -293,6 +293,15 @@ pub fn Contest.look_up(self, query: Query) -> Answer {
       and if status.progress is some(progress) { @pillow.is_true_progress(progress) }
   }
 
+  // The middle guess is the true one, and is held back until the guesses are revealed.
+  claim if result is :status(status) {
+    if @pillow.meets_rule() {
+      @guesses.has_middle(status.middle_guess)
+    } else {
+      status.middle_guess is none
+    }
+  }
+
   claim if query.topic is :results {
     result is :results(shown)
       and (shown is not none) == @pillow.meets_rule()

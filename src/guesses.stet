@@ -2,7 +2,7 @@
 import bytes { Bytes }
 import time { Date }
 import ./contest { Engine }
-import ./median { median }
+import ./median { is_median, median }
 import ./pillow { Confirmed }
 import ./snow { Depth, Millimetres, Reading }
 
@@ -67,11 +67,25 @@ pub data MiddleGuess { estimate: Estimate, count: Size }
 
 // Returns none if nobody guessed. A median gives guesses away, so it needs a confirmed peak too.
 pub fn Guesses.middle(self, _confirmed: Confirmed) -> MiddleGuess? {
+  claim @has_middle(result)
+
   if @by_name.is_empty() { return none }
   tenths = median(@by_name.map((_, entry) => entry.guess.open().depth.units))
   day = median(@by_name.map((_, entry) => Int(entry.guess.open().date.day_number())))
   estimate = Estimate { depth: Millimetres.units(tenths), date: Date.from_day_number(day) }
   MiddleGuess { estimate, count: @by_name.size }
+}
+
+// There's a middle guess just if anyone guessed, and it's of every guess that's held, once each.
+pub spec fn Guesses.has_middle(self, shown: MiddleGuess?) -> Bool {
+  middle = shown else return @by_name.is_empty()
+  guesses = @by_name.values().map(entry => entry.guess.open())
+  middle.count == @by_name.size
+    and is_median(guesses.map(guess => guess.depth.units), middle.estimate.depth.units)
+    and is_median(
+      guesses.map(guess => Int(guess.date.day_number())),
+      middle.estimate.date.day_number(),
+    )
 }
 
 pub data Standing {

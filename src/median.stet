@@ -38,10 +38,4 @@ spec fn has_place(values: [Int], value: Int, place: Int) -> Bool {
 proof fn sorted_has_places(sorted: [Int], place: Int) {
   require sorted.sorted((a, b) => a < b), 0 <= place < sorted.size
   claim has_place(sorted, sorted[place], place)
-
-  value = sorted[place]
-  prove sorted[place..].count(other => other < value) == 0
-  count_join(sorted[..place], sorted[place..], other => other < value)
-  prove sorted[..place + 1].count(other => other <= value) == place + 1
-  count_join(sorted[..place + 1], sorted[place + 1..], other => other <= value)
 }

@@ -32,3 +32,26 @@ Two bugs, and neither loses data or gives a guess away. None was found in the mi
 - 10,000 guesses with 10,000 readings, 40 sheets of 9,993 days with a watcher who never reads, and ten connections asking for `results` without pause. The replies that were timed took under 0.1 s.
 - Whether a guess takes longer when it equals the high or someone else's. It didn't, to within a microsecond.
 - Not tried: a wrong clock, a real power failure, and the log line about compaction on a full disk.
+
+## 2027-01-07, of d929086
+No new bug. The code is the same as in the review above, so its two bugs are still open. This one looked where that one didn't.
+
+### For the owner to decide
+- **A mistyped `load` keeps the old preview.** olga previewed a sheet that confirms the peak at a typo of 4100. She then sent `load station.csv`, the mended row and `end`, and each got `error unknown`. Her `apply` confirmed 4100 for good. NOTES.md says that even a refused `load` discards the preview, so should one with a word after it count?
+- **A station's file can end its own sheet.** After a line `END` in the middle of a file, the later rows each got `error unknown`, and `apply` made just the earlier ones. What follows that line runs as the operator's commands, so a file that holds `end` and `apply` is applied with nobody seeing its preview.
+- **A restored data folder may be open to other accounts.** With the folder at mode 755 and its files at 644, as some ways of copying leave them, the server saved a guess there, kept those modes and logged nothing. NOTES.md says that only the server's account can read the folder, which holds for one that the server made.
+- **Members can fill the server between them, and taking them off the list doesn't free it.** Under `ulimit -n 1024`, 71 members with up to ten watchers each took every connection. Half a minute after they were all removed, a newcomer still got `bye: the server is full`. A removed watcher is only dropped at an operator's next command, and the operator can't connect either.
+- **A stranger who sends blank lines without pause can hold over half of the connections for some seconds.** Under `ulimit -n 4096`, after 3,100 were opened in 8 s, a member was refused for up to 4 s more, or waited up to 9 s. That's close to the flood that README.md excepts.
+- **A last line with no line break gets no reply.** A script that sends `guess 800 2027-03-01` that way, and closes its side, enters no guess and sees no error.
+- **A client that opens with telnet's negotiation or a byte-order mark can't sign in.** Its `login` gets `error unknown`, and the connection closes.
+- **A token that's replaced in place can go on working,** if the members' file keeps its size and time, as it may with `cp -p`. A rename, `sed -i` and a changed link all applied.
+- **A member's eleventh connection can put a false alarm in the log.** If the oldest is in the middle of a guess, the server logs `can't use the contest's data`, though the disk is fine. The client gets `error unsure`, and the guess was saved in all 200 tries.
+
+### What was tried, on the built server
+- A wrong clock, by shifting the time that the server is given: ahead of the deadline and back, 1970, the edge of a day's beginning, and a deadline that passes on a full disk. All went as NOTES.md says. So did deadlines with a leap second, a fraction and the year 9999.
+- 20 seasons of six guessers, an operator's sheets and a watcher at once, with writes and syncs that failed at random, and 280 kills and stops, some during a start or a last snapshot. After 166 of them, the files were put back to their last sync, as a power failure would leave them. None of 340,000 acknowledged guesses and 14,000 sheets was lost, no sheet was half applied, `unavailable` never took effect, and the watcher heard nothing that was later undone.
+- The log on a full disk, with the line about compaction, and a stop and a start while it was full. No guess was in it, and no token was logged from a bad line of the members' file.
+- 10,000 watchers, who all had a reading, and then a sheet of 200 days, in about a second each. 300 sheets of 10,000 changes, after which a restart took a second.
+- Up to 5,000 strangers sending blank lines, and 300 sending `help`, without pause, while a member's guess took under 0.1 s. A member who signs in over and over on hundreds of connections ends up with ten.
+- One season's folder inside another's, a stop in the middle of a sheet or of 3,000 guesses, and sheets with quoted headers, exponents, no-break spaces and a line that looks like HTTP.
+- Not tried: a real power failure, which can also tear a write, and clients at public addresses, which the server limits differently.

@@ -372,3 +372,53 @@ test "of sheets and a reading that race, no sheet is applied after another chang
     expect receive("di").starts_with(news)
   })
 }
+
+const too_old = "error too_old: a new day can't be over 180 days before the earliest day, "
+  + "so send only this season's rows"
+
+test "a sheet with last winter's rows is refused, once there's an earliest day" {
+  with_server(() => {
+    expect send("olga", "deadline 2040-01-01T00:00:00Z").starts_with("ok")
+    rows = "2026-03-28,812.3\n2026-12-01,105"
+    expect preview("olga", rows).contains("ok would revise 2 days;")
+    expect send("olga", "earliest 2026-12-01").starts_with("ok")
+    expect send("olga", "apply").starts_with("error stale:")
+
+    expect preview("olga", rows) == too_old
+    expect send("olga", "apply").starts_with("error no_sheet:")
+    expect send("olga", "readings") == "ok 0 readings"
+    expect preview("olga", "{rows}\noops").starts_with("  line 3: bad_row\nerror bad_sheet:")
+  })
+}
+
+test "a sheet can add a day 180 days before the earliest, and mend or remove one of any age" {
+  with_server(() => {
+    expect send("olga", "deadline 2040-01-01T00:00:00Z").starts_with("ok")
+    expect send("olga", "add 50 2026-03-28\nearliest 2026-12-01").count("ok ") == 2
+    expect preview("olga", each("2026-06-03,5", "2026-06-03,0", "0000-01-01,5")) == too_old
+    expect preview("olga", "2026-03-28,50\n2026-06-03,") == "ok nothing would change"
+    expect preview("olga", "2026-03-28,60\n2026-06-04,5") == """
+        2026-03-28: 50.0 mm to 60.0 mm
+        2026-06-04: none to 5.0 mm
+      ok would revise 2 days; then the high is 60.0 mm on 2026-03-28, with 0 of 7 low days
+      """
+    expect send("olga", "apply").starts_with("ok revised 2 days;")
+    expect preview("olga", "2026-03-28,\n2026-06-04,").contains("ok would revise 2 days;")
+    expect send("olga", "apply").starts_with("ok revised 2 days;")
+    expect preview("olga", "2026-03-28,60") == too_old
+    expect send("olga", "add 60 2026-03-28").starts_with("ok added")
+  })
+}
+
+test "`too_old` comes after too many lines, and before too many readings or an overrun" {
+  with_server(() => {
+    expect send("olga", "earliest 2026-12-01").starts_with("ok")
+    expect preview("olga", rows_from("1960-01-01", 20_001, "1")).starts_with("error season_full:")
+    expect preview("olga", rows_from("1960-01-01", 10_001, "1")) == too_old
+
+    expect send("olga", "add 100 2027-02-01\nadd 100 2027-02-20").count("ok ") == 2
+    thaw = rows_from("2027-02-02", 7, "0")
+    expect preview("olga", thaw).contains("error overrun:")
+    expect preview("olga", "{thaw}\n2026-06-03,5") == too_old
+  })
+}

@@ -355,6 +355,15 @@ pub fn Contest.look_up(self, query: Query) -> Answer {
       and if to_apply is some(preview) { sheet.has_just(preview.rows, query.received_at) }
   }
 
+  // No sheet brings in an earlier winter: each day that it would leave is at most 180 days before
+  // the earliest day, or has a reading already. `applies_as_previewed` carries that to `apply`.
+  claim if result is :previewed(revision, _) and @pillow.earliest is some(day) {
+    every reading in revision.pillow.readings {
+      day.day_number() - reading.date.day_number() <= 180
+        or any known in @pillow.readings { known.date == reading.date }
+    }
+  }
+
   match query.topic {
     :own_guess => :own_guess(@guesses.held_by(query.sender.name))
     :status => :status(@status(query.received_at))

@@ -27,6 +27,7 @@ type Step =
   | miss_a_day
   | retract
   | paste(SheetRows, then: LowDays, applies: Bool)
+  | paste_old(SheetRows, applies: Bool)
   | apply
   | hand_over(Player?)
   | stop(Stop)
@@ -231,6 +232,13 @@ fn shown_depth(tenths: Int?) -> Text { tenths.map(known => "{millimetres(known)}
 // Plays the revised season from its first day, and returns the reply to `end`.
 fn Model.preview(edit self, rows: Map<Int, Int?>) -> Text {
   present = Map.of(@readings, reading => (reading.day, reading.tenths))
+  if @earliest is some(first)
+      and rows.any(
+        (day, tenths) => tenths is not none and not present.has(day) and day < first - 180
+      ) {
+    return "error too_old"
+  }
+
   var replay = Model { earliest: @earliest }, changes = List<Text>(), left_out = 0
   for day in Set.of(present.keys() + rows.keys()).keys().sorted() {
     before = present.get(day)
@@ -264,20 +272,21 @@ fn Model.preview(edit self, rows: Map<Int, Int?>) -> Text {
   "{listed}{omitted}ok would revise {changes.size.with_noun("day")}; then {replay.progress()}"
 }
 
-// The sheet has those rows, and a low day on each other day of those that come next.
-fn Model.paste(edit self, drawn: SheetRows, low_days: Int) {
+// The sheet has those rows, counted from `origin`, and a low day on each other day of those that
+// come next.
+fn Model.paste(edit self, drawn: SheetRows, origin: Int, low_days: Int) {
   _ = @promises.swap_remove(@on_duty)
   if @is_over() { return expect_refused(@on_duty, "load", "finished") }
   var rows = Map<Int, Int?>()
   for day in reverse @next_day..@next_day + low_days { rows[day] = @tenths_after(:melt) }
   for (offset, weather) in drawn {
-    rows[@next_day + offset] = weather.map(kind => @tenths_after(kind))
+    rows[origin + offset] = weather.map(kind => @tenths_after(kind))
   }
 
   lines = rows.map((day, tenths) => "{date_of(day)},{tenths.map(millimetres) else ""}\n")
   expect send(@on_duty, "load").starts_with("ok send rows")
   reply = send(@on_duty, "{lines.join("")}end")
-  expect reply.cut_text(": a later day").0 == @preview(rows)
+  expect reply.cut_text(": a later day").0.cut_text(": a new day").0 == @preview(rows)
   expect receive("di") == ""
 }
 
@@ -313,7 +322,11 @@ fn Model.take_step(edit self, step: Step) {
     :miss_a_day => @next_day += 1
     :retract => @retract()
     :paste(rows, low_days, applies) => {
-      @paste(rows, low_days)
+      @paste(rows, @next_day, low_days)
+      if applies { @apply() }
+    }
+    :paste_old(rows, applies) => {
+      @paste(rows, (@earliest else @next_day) - 177, 0)
       if applies { @apply() }
     }
     :apply => @apply()
@@ -374,6 +387,14 @@ test "the server agrees with the model on sheets that mend a broken thaw" (
     :add(:snow),
     :paste([(-5, :melt), (-1, last_day), other_row], then, true),
   ])
+}
+
+// The first sheet may be of any age, so the second can mend old days as well as add them.
+test "the server agrees with the model on sheets from about 180 days before the earliest day" (
+  first: SheetRows,
+  second: SheetRows,
+) {
+  play([:add(:snow), :paste_old(first, true), :set_earliest(0), :paste_old(second, true)])
 }
 
 test "the order of tied guesses outlasts any kind of stop" {

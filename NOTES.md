@@ -14,7 +14,7 @@ The owner has settled these:
 - **If the maximum is read twice, the first day is the peak.**
 - **A guess may be changed before the deadline,** and counts as submitted when it was changed.
 - **"No log" means what the server prints.** The data folder holds the guesses. Only the server's account can read it, but it isn't encrypted.
-- **A sheet that earns several refusals gets the first of these:** `not_operator`, `finished`, over 20,000 lines (`season_full`), `bad_sheet`, over 10,000 readings (`season_full`) and `overrun`.
+- **A sheet that earns several refusals gets the first of these:** `not_operator`, `finished`, over 20,000 lines (`season_full`), `bad_sheet`, `too_old`, over 10,000 readings (`season_full`) and `overrun`.
 - **Rows that are left out don't count toward the 10,000 readings,** since the sheet wouldn't leave them.
 - **A line of over 1,024 bytes closes the connection in a sheet too,** even if it's a comment.
 
@@ -32,6 +32,7 @@ The owner has settled these:
 11. Until `apply`, a sheet changes nothing that any member can see.
 12. The club's middle guess gives the true medians of the guessed depths and dates, and the true count of guesses.
 13. The middle guess isn't an entry, and changes nobody's rank.
+14. A sheet never adds a day that's over 180 days before the earliest day.
 
 ## Other rules
 - No guess is accepted until the operator sets a deadline, and one that arrives exactly at the deadline is late.
@@ -47,6 +48,7 @@ The owner has settled these:
 - A reading is for a day that has begun in some time zone. `add` takes them in order of date, and a sheet can mend an earlier day or fill a gap.
 - The reading that confirms the peak can't be retracted, since the guesses are out. No more readings are taken after it.
 - A bad line's reason is the first that fits of `bad_row` (not two fields), `bad_date`, `bad_depth`, `future` (a depth for a day that hasn't begun by `end`) and `repeated` (an earlier good row has that day). `end` lists the first ten.
+- `too_old` goes by the earliest day at `end`. It doesn't limit `add`, and setting or moving the earliest day leaves older readings where they are. So does a restart, even if an earlier build took them from a sheet.
 - Every line between `load` and `end` counts toward line numbers and the limit of 20,000, even one that's skipped. Spaces may come before `#` or `Date`, but `Date` has to be spelled just so. `end` may be in any case, as commands may.
 - A watcher still gets news while sending a sheet. A command in a sheet, even `quit`, is a bad line.
 - If a sheet would confirm the peak, rows that add new days after that day are left out, and rows that remove later days still apply. If a later day has a reading now and would still have one, the sheet is refused with `overrun`.

@@ -364,6 +364,15 @@ pub fn Contest.look_up(self, query: Query) -> Answer {
     }
   }
 
+  // Only such a day makes a sheet too old, so a reading of any age can be mended or removed.
+  claim if result is :refused(:too_old) {
+    query.topic is :preview(sheet) and @pillow.earliest is some(day) and any date: time.Date {
+      sheet.gives_depth_for(date)
+        and day.day_number() - date.day_number() > 180
+        and every known in @pillow.readings { known.date != date }
+    }
+  }
+
   match query.topic {
     :own_guess => :own_guess(@guesses.held_by(query.sender.name))
     :status => :status(@status(query.received_at))
@@ -386,6 +395,7 @@ fn Contest.preview(self, role: Role, sheet: Sheet, now: Moment) -> Answer {
   if @refusal_of_sheets(role) is some(refusal) { return :refused(refusal) }
   {
     rows = sheet.rows(now)
+    if @pillow.would_add_old_day(rows) { return :refused(:too_old) }
     revision = @pillow.plan(rows)
     if revision.changes.is_empty() { return :previewed(revision, none) }
     :previewed(revision, Preview { pillow: @pillow, rows })

@@ -85,6 +85,25 @@ const killed_after_sheet = """
   URlSAxkcURlSAwo=
   """
 
+// The build before `too_old` left these two. The earliest day is 2026-11-02, and the same sheet
+// also added 50 mm for 2025-03-28.
+const stopped_after_old_row = """
+  CgoKCgoKCgoKCgoKCgoKCgoKCgoKCgoKCgoKCgoKCgoKCgoKCgoKCgoKCgoKCjI0MTU5Njg5MDUgIzIgMzQwCgoxMTcwNjQ5
+  NzEwIDAgU4XfHw4joKefs4H3gjuf4aGoAisIn2AZz04Z9AEZFlEZ6AMZF1EZUgMZGFEZUgMZGVEZUgMZGlEZUgMZG1EZUgMZ
+  HFEZUgMZF1FhRG9sZ2GCiUvZZx8AgF9AXieEAwCCuU4EsgJkQmJvgo4gItaCKwifYBkWURmEAwFDYW5ugo4gItaCKwifYBkW
+  URnoAwJjwTjcHwCAX0BeJ4QDwRUpGRdRws1HqAMrCKdme8cZz04Z9AHgGRZRGegD4BkXURlSA+AZGFEZUgPgGRlRGVID4Bka
+  URlSA+AZG1EZUgPgGRxRGVID4IIghHv9gisIn2AZFlEZ6AMGCgoyMTg0MjEzNDk2IDEgCg==
+  """
+
+const killed_after_old_row = """
+  CjIxODQyMTM0OTYgMSAKCjMwMzQ0MjkyMyAxNSBThd8fDiOgp5+zgfeCO5/hoWDgYIKJS9ln4ACCuU4EsgBgYAoKMTczMzQ1
+  Mjc2OCA2NSBUYnVpbGR1nTGTuTbBlwoKMzY3Nzg2NzA5MyA2NSBDgzp0nOmb6oLfMOY9RG9sZ2HAKRUe2+wJtXtkBsHjyx8A
+  gF9AXieEAwoKMzczMzA0NTMzIDE1MiBDgzp0nOmb6oLfMOY9RG9sZ2HAKRUeIvAJtXtkBsFd0xkXUQoKNjMwMTk1ODg2IDIw
+  MyBDgzp0nOmb6oLfMOY9QmJvwJnvHnb0CbV7ZAbBGIeCKwifYBkWURmEAwoKMzQ1MzkyNzA5MiAyNjAgQ4M6dJzpm+qC3zDm
+  PUNhbm7Ame8egvkJtXtkBsEYh4IrCJ9gGRZRGegDCgo0MDU4NTE2NTMgMzE5IEODOnSc6Zvqgt8w5j1Eb2xnYcApFR7X/gm1
+  e2QGwX62gt8fr5mCO5/hoWAZF1FwGc9OGfQBGRZRGegDGRdRGVIDGRhRGVIDGRlRGVIDGRpRGVIDGRtRGVIDGRxRGVIDCg==
+  """
+
 // Stops the server, and replaces its season. The folder has two files, and one is blank.
 fn put_in_place(file_number: Int, base64: Str) {
   send_sigterm()
@@ -193,5 +212,23 @@ test "a season from before the middle guess gets one when its peak is confirmed"
     play_last_day()
     expect send("cy", "status")
       .contains("\n  the club's middle guess is 95.0 mm on 2026-11-01, from 2 guesses\n")
+  })
+}
+
+test "a season keeps a sheet that would now be too old" {
+  with_server(() => {
+    if each(false, true) {
+      put_in_place(0, killed_after_old_row)
+      start(["DATA_NEW_RULES=1"])
+    } else {
+      put_in_place(1, stopped_after_old_row)
+    }
+
+    restart()
+    readings = send("cy", "readings")
+    expect readings.starts_with("  50.0 mm on 2025-03-28\n") and readings.ends_with("ok 8 readings")
+    expect send("olga", "load\n2025-03-28,60\n2026-11-08,85\nend\napply")
+      .ends_with("ok revised 2 days; the peak is confirmed at 100.0 mm on 2026-11-01")
+    expect_results()
   })
 }

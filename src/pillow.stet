@@ -8,7 +8,8 @@ import ./snow { Depth, Reading }
 
 pub const days_to_confirm = 7
 const percent_drop = 15
-const max_readings = 10_000  // This is 27 years of them.
+const max_readings = 10_000           // This is 27 years of them.
+const max_days_before_earliest = 180  // for a day that a sheet adds
 
 pub type Pillow {
   pub readonly readings: List<Reading> = [],

@@ -18,6 +18,7 @@ pub table Refusal | explanation: Str {
   future          | "that day hasn't begun yet"
   season_full     | "the season has no room for more readings"
   bad_sheet       | "mend those lines, and send the sheet again"
+  too_old         | "a new day can't be over 180 days before the earliest day, so send only this season's rows"
   overrun         | "a later day has a reading, and none can follow the one that confirms the peak"
   no_sheet        | "this connection has no preview with changes, so begin with: load"
   stale           | "the readings or the earliest day have changed, so send the sheet again"

@@ -63,6 +63,24 @@ pub spec fn are_the_changes(changes: [Change], before: [Reading], after: [Readin
     and every i in 1..changes.size { changes[i - 1].date < changes[i].date }
 }
 
+// Whether the rows would add a day from an earlier winter. `plan` doesn't ask, since a restart runs
+// it again on sheets that were applied before there was a limit.
+pub fn Pillow.would_add_old_day(self, rows: Rows) -> Bool {
+  claim result
+    == (@earliest is some(day) and any date, depth in rows {
+      depth is not none
+        and day.day_number() - date.day_number() > 180
+        and every known in @readings { known.date != date }
+    })
+
+  earliest = @earliest else return false
+  rows.any(
+    (date, depth) => depth is not none
+      and time.days_between(date, earliest) > max_days_before_earliest
+      and depth_on(@readings, date) is none
+  )
+}
+
 // The same rows on the same pillow make the changes that were previewed. It's compared by value, so
 // a reading that was added and retracted since then doesn't matter.
 pub fn Pillow.revise(edit self, preview: Preview) -> List<Change> fails Refusal {

@@ -40,8 +40,13 @@ pub spec fn Sheet.has_just(self, rows: Rows, now: Moment) -> Bool {
     }
 }
 
+pub spec fn Sheet.gives_depth_for(self, date: Date) -> Bool {
+  any line in @lines { line is :row(day, some(_)) and day == date }
+}
+
 pub fn Sheet.rows(self, now: Moment) -> Rows fails Refusal | BadSheet {
   claim if succeeds { @has_just(result, now) }
+  claim if fails Refusal(refusal) { refusal is :season_full }
 
   if @is_too_long { fail Refusal.season_full }
   var rows = Rows(), bad_lines = List<BadLine>()

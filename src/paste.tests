@@ -422,3 +422,27 @@ test "`too_old` comes after too many lines, and before too many readings or an o
     expect preview("olga", "{thaw}\n2026-06-03,5") == too_old
   })
 }
+
+test "a line that gets `error unknown` discards the preview" {
+  with_server(() => {
+    expect send("olga", "deadline 2040-01-01T00:00:00Z").starts_with("ok")
+    expect preview("olga", "2026-03-15,4100\n{rows_from("2026-03-16", 7, "510")}")
+      .ends_with("the peak is confirmed at 4100.0 mm on 2026-03-15")
+    expect send("olga", each("load station.csv", "lod", "2026-03-15,410", "end"))
+      .starts_with("error unknown:")
+    expect send("olga", "apply").starts_with("error no_sheet:")
+    expect send("olga", "readings") == "ok 0 readings"
+  })
+}
+
+test "a preview outlasts a blank line, other refusals and a typo on another connection" {
+  with_server(() => {
+    expect send("olga", "deadline 2040-01-01T00:00:00Z").starts_with("ok")
+    expect preview("olga", "2026-03-01,5").contains("ok would revise")
+    expect send("olga", "\nstatus\nresults").contains("error unconfirmed:")
+    log_in("olga's phone", "olga")
+    expect send("olga's phone", "lod").starts_with("error unknown:")
+    expect send("olga", "apply")
+      == "ok revised 1 day; the high is 5.0 mm on 2026-03-01, with 0 of 7 low days"
+  })
+}

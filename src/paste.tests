@@ -446,3 +446,33 @@ test "a preview outlasts a blank line, other refusals and a typo on another conn
       == "ok revised 1 day; the high is 5.0 mm on 2026-03-01, with 0 of 7 low days"
   })
 }
+
+// Lines are made of these words and a few stray bytes. They leave out what else ends a preview.
+const words = [
+  "", "end", "status", "results", "watch", "help", "guess", "add", "retract", "5", "2099-01-01",
+  "2027-02-01,2", "station.csv", "load now", "apply it", "login a b",
+]
+
+type Word = Int where 0 <= it < words.size
+type Line { picks: List<Word>, stray: List<u8> } where picks.size <= 3 and stray.size <= 2
+type Lines = List<Line> where it.size <= 3
+
+test "whatever follows a preview, it can be applied just if nothing got `error unknown`" (
+  lines: Lines,
+) {
+  with_server(() => {
+    expect preview("olga", "2027-02-01,1").contains("ok would revise")
+    var was_unknown = false
+    for line in lines {
+      typed = concat([line.picks.map(pick => words[pick]).join(" "), line.stray, "\n"])
+      if write_bytes("olga", typed, 10s).bytes().contains("error unknown:") { was_unknown = true }
+    }
+
+    (reply, readings) = (send("olga", "apply"), send("ann", "readings"))
+    if was_unknown {
+      expect reply.starts_with("error no_sheet:") and readings == "ok 0 readings"
+    } else {
+      expect readings == "  1.0 mm on 2027-02-01\nok 1 reading"
+    }
+  })
+}

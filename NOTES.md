@@ -33,6 +33,7 @@ The owner has settled these:
 12. The club's middle guess gives the true medians of the guessed depths and dates, and the true count of guesses.
 13. The middle guess isn't an entry, and changes nobody's rank.
 14. A sheet never adds a day that's over 180 days before the earliest day.
+15. After `error unknown`, `apply` makes no change that I previewed earlier on that connection.
 
 ## Other rules
 - No guess is accepted until the operator sets a deadline, and one that arrives exactly at the deadline is late.
@@ -52,7 +53,7 @@ The owner has settled these:
 - Every line between `load` and `end` counts toward line numbers and the limit of 20,000, even one that's skipped. Spaces may come before `#` or `Date`, but `Date` has to be spelled just so. `end` may be in any case, as commands may.
 - A watcher still gets news while sending a sheet. A command in a sheet, even `quit`, is a bad line.
 - If a sheet would confirm the peak, rows that add new days after that day are left out, and rows that remove later days still apply. If a later day has a reading now and would still have one, the sheet is refused with `overrun`.
-- A preview belongs to its connection. `apply`, `load` or `login` discards it, even if it's refused. With no preview that has changes, `apply` gets `no_sheet`.
+- A preview belongs to its connection. `apply`, `load` or `login` discards it, even if it's refused, and so does any line that gets `error unknown`. Blank lines and other commands leave it, even if they're refused. With no preview that has changes, `apply` gets `no_sheet`.
 - A preview is `stale` only while the readings or the earliest day differ from what they were at `end`. A change that has been undone, a guess or a new deadline doesn't matter.
 - `load`, `end` and `apply` each refuse a player, and then a finished contest, before anything else. After a refused `load` or any `end`, lines are ordinary commands.
 - A count of days has commas, as in `10,000 days`. A line's number and the count of rows left out have none.

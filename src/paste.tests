@@ -290,7 +290,8 @@ test "a preview is stale just while the readings or the earliest day differ" {
       ("earliest 2027-02-06", "error stale:"),
       ("earliest 2027-02-06\nearliest 2027-02-05", "ok revised 1 day;"),
       ("add 6 2027-02-02\nretract 2027-02-02", "ok revised 1 day;"),
-      ("deadline 2040-01-01T00:00:00Z\nstatus\nend\nhelp", "ok revised 1 day;"),
+      ("deadline 2040-01-01T00:00:00Z\nstatus\nhelp", "ok revised 1 day;"),
+      ("deadline 2040-01-01T00:00:00Z\nstatus\nend\nhelp", "error no_sheet:"),
     )
     _ = send("olga", meanwhile)
     expect send("olga", "apply").starts_with(outcome)

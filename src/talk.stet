@@ -142,6 +142,7 @@ fn Session.member(self, socket: net.Conn) -> Member fails Refusal {
 // protocol, so gets no second try.
 fn Session.refuse(edit self, refusal: Refusal) -> Text {
   if @token is none or refusal is :bad_token { @is_over = true }
+  if refusal is :unknown { @preview = none }  // It may have been meant to begin another sheet.
   replies.to_refusal(refusal)
 }
 

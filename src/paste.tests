@@ -477,3 +477,23 @@ test "whatever follows a preview, it can be applied just if nothing got `error u
     }
   })
 }
+
+test "a sheet may begin with a byte-order mark" {
+  with_server(() => {
+    expect send("olga", "deadline 2040-01-01T00:00:00Z").starts_with("ok")
+    expect preview("olga", "\u{feff}{each("Date,x\n", "# St\n", "\n", "")}2026-03-01,5") == """
+        2026-03-01: none to 5.0 mm
+      ok would revise 1 day; then the high is 5.0 mm on 2026-03-01, with 0 of 7 low days
+      """
+  })
+}
+
+test "a byte-order mark may begin any line of a sheet, but doesn't make one a command" {
+  with_server(() => {
+    lines =
+      "2026-03-01,5\n\u{feff}Date,x\r\n\u{feff}2026-03-01,6\n\u{feff}end\n2026-03-02,\u{feff}5"
+    expect preview("olga", lines)
+      .starts_with("  line 3: repeated\n  line 4: bad_row\n  line 5: bad_depth\nerror bad_sheet:")
+    expect send("olga", "\u{feff}status").starts_with("error unknown:")
+  })
+}

@@ -37,3 +37,13 @@ test "a row has two fields, and spaces around them don't matter" {
   expect parse_sheet_line("2027-01-06,{each("4 10", "410.55", "-2.5", "NaN")}") == :bad(:bad_depth)
   expect parse_sheet_line(concat(["2027-01-06,1", [0xff]])) == :bad(:bad_depth)
 }
+
+test "any line of a sheet reads the same after a byte-order mark" (
+  before: List<u8>,
+  after: List<u8>,
+) {
+  middle = each("", " ", "# St", "Date,x", "2027-01-06,", "2027-01-06,410.5", "\u{feff}")
+  for line in [concat([middle]), concat([middle, after]), concat([before, middle, after])] {
+    expect parse_sheet_line(concat([[0xef, 0xbb, 0xbf], line])) == parse_sheet_line(line)
+  }
+}

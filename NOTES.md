@@ -51,6 +51,7 @@ The owner has settled these:
 - A bad line's reason is the first that fits of `bad_row` (not two fields), `bad_date`, `bad_depth`, `future` (a depth for a day that hasn't begun by `end`) and `repeated` (an earlier good row has that day). `end` lists the first ten.
 - `too_old` goes by the earliest day at `end`. It doesn't limit `add`, and setting or moving the earliest day leaves older readings where they are. So does a restart, even if an earlier build took them from a sheet.
 - Every line between `load` and `end` counts toward line numbers and the limit of 20,000, even one that's skipped. Spaces may come before `#` or `Date`, but `Date` has to be spelled just so. `end` may be in any case, as commands may.
+- A byte-order mark is ignored at the start of any row, header, comment or blank line of a sheet, though it counts toward the line's 1,024 bytes. Anywhere else it's part of the text, so `end` with a mark before it is a bad line.
 - A watcher still gets news while sending a sheet. A command in a sheet, even `quit`, is a bad line.
 - If a sheet would confirm the peak, rows that add new days after that day are left out, and rows that remove later days still apply. If a later day has a reading now and would still have one, the sheet is refused with `overrun`.
 - A preview belongs to its connection. `apply`, `load` or `login` discards it, even if it's refused, and so does any line that gets `error unknown`. Blank lines and other commands leave it, even if they're refused. With no preview that has changes, `apply` gets `no_sheet`.

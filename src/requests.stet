@@ -6,6 +6,8 @@ import ./refusal { Refusal }
 import ./sheet { Line }
 import ./snow { Depth, Millimetres, Reading }
 
+const byte_order_mark = "\u{feff}"  // A spreadsheet's "CSV UTF-8" begins with this.
+
 pub type Request =
   | login(token: Text)
   | watch
@@ -60,7 +62,9 @@ pub fn is_end(line: [u8]) -> Bool {
 pub fn parse_sheet_line(line: [u8]) -> Line {
   claim never panics
 
-  text = line.trim().utf8_lossy()
+  var unmarked = line
+  while unmarked.strip_prefix(byte_order_mark) is some(rest) { unmarked = rest }
+  text = unmarked.trim().utf8_lossy()
   if text.is_empty() or text.starts_with("#") or text.starts_with("Date") { return :skipped }
   [date_field, depth_field] = text.split(',').list() else return :bad(:bad_row)
   date = parse_date(date_field.trim()) catch _ { return :bad(:bad_date) }

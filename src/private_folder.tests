@@ -1,6 +1,7 @@
-// Starts the real main on a data folder that was put back with other modes.
+// Starts the real main on a data folder that was put back with another mode or owner.
 import file_details
-import server/scenarios { checkpoint, main_host, send_sigterm }
+import io
+import server/scenarios { checkpoint, main_host, send_sigterm, start }
 import ./main { restart, send, with_server }
 
 with scenarios
@@ -38,5 +39,66 @@ test "a restored folder is closed to other accounts, and that's logged once" {
     expect mode_of("data") == 0o700
     expect warnings == 1
     expect restart_with_guess() == 0
+  })
+}
+
+const other_account = 1234
+
+fn owner_of(path: Path) -> Int? {
+  main_host().run_function(() => file_details.metadata(path, follow: true)?.user)
+}
+
+fn give_away(path: Path) {
+  main_host().run_function(() => file_details.chown(path, other_account, none))
+}
+
+type OthersAccess = Int where 0 <= it <= 0o77
+
+test "however the folder was left, the server's account has it to itself" (
+  access: OthersAccess,
+  is_given_away: Bool,
+  is_linked: Bool,
+) {
+  with_server(() => {
+    stop_after_guess()
+    server_account = owner_of("data")
+    set_mode("data", 0o700 | access)
+    if is_given_away { give_away("data") }
+    if is_linked {
+      main_host().run_function(() => {
+        io.rename("data", "restored")
+        file_details.make_symlink("restored", at: "data")
+      })
+    }
+
+    warnings = restart_with_guess()
+    expect mode_of("data") == 0o700 and owner_of("data") == server_account
+    expect warnings == if access != 0 or is_given_away { 1 } else { 0 }
+    expect restart_with_guess() == 0
+  })
+}
+
+test "the server doesn't start on a folder that it can't close, and says why" {
+  with_server(() => {
+    stop_after_guess()
+    if each(false, true) {
+      // The folder is someone else's, and the server isn't root.
+      set_mode("data", 0o777)
+      give_away("data")
+      main_host().edit_disk(disk => { disk.mapped_user = 1000 })
+    } else {
+      // Such a disk accepts a new mode, and keeps the old one.
+      main_host().edit_disk(disk => { disk.fixed_mode = 0o755 })
+      main_host().run_function(() => {
+        io.rename("data", "elsewhere")
+        io.make_folders("data")
+      })
+    }
+
+    since = checkpoint()
+    start([])
+    expect since.exit_codes() == [1]
+    expect since.was_logged("can't keep other accounts out of the data folder")
+    expect not since.was_logged(warning) and not since.output().contains("listening")
   })
 }

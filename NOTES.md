@@ -62,5 +62,6 @@ The owner has settled these:
 - A season holds at most 10,000 readings, and a line at most 1,024 bytes.
 - Any error before sign-in closes the connection, and so does the next use of a token that's been taken off the list.
 - A member may have ten connections open, and clients who haven't signed in may have half of the server's between them. One more closes the oldest of theirs, with a `bye`.
+- A data folder's owner counts as having access to it. So a server that runs as root makes another account's folder its own, and any other server refuses to start on one. Only the folder's mode and owner are changed, since the files can't be reached through it, and they're only checked at a start.
 - A connection that's idle for ten minutes is closed, unless it's watching. A watcher who reconnects catches up with `readings`.
 - After `error unsure`, a change may or may not have been saved. It's safe to send it again, but a refusal then doesn't mean that the first try failed, so check with `mine` or `status`. After an unsure `apply`, send the sheet again: if it was saved, nothing would change, or the contest is finished.

@@ -11,6 +11,7 @@ import server/state_machine
 import ./bell { Bell }
 import ./contest { Answer, Command, Contest, Engine, Query }
 import ./guesses { Guess }
+import ./private_folder
 import ./refusal { Refusal }
 import ./room { Room }
 import ./roster
@@ -50,6 +51,7 @@ fn main() {
   folder: Path = options.data?.path() else "data"
   members = options.members.path()
   tokens = config.tokens_from_file(members)
+  private_folder.close_to_others(folder)
   config.reserve_port(options.listen.host, options.listen.port)
   with Engine = state_machine.new(),
       Bell = bell.new(),

@@ -1,6 +1,4 @@
 // Starts the real main on a data folder that was put back with another mode or owner.
-import file_details
-import io
 import server/scenarios { checkpoint, main_host, send_sigterm, start }
 import ./main { restart, send, with_server }
 

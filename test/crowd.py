@@ -11,7 +11,7 @@ import time
 
 FILE_LIMIT = 256
 SLOTS = 160  # This is how many connections the listener fits in that many files.
-MEMBERS = {"olga": 1, "ann": 0, "bo": 0} | {f"player-{i}": 0 for i in range(SLOTS)}
+MEMBERS = {"olga": 1, "ann": 0, "bo": 0} | {f"player-{i}": 0 for i in range(353)}
 
 # The ways to hold on to a connection: what's sent at first, and then ten times a second.
 HABITS = {
@@ -28,7 +28,7 @@ HABITS = {
 
 
 @contextlib.contextmanager
-def small_server():
+def small_server(file_limit=FILE_LIMIT):
     """Runs a server in a folder of its own, and yields its port."""
     folder = tempfile.mkdtemp(dir=".")
     with open(f"{folder}/members.txt", "w") as members:
@@ -39,7 +39,7 @@ def small_server():
         [os.environ["PROGRAM"], "--listen", "127.0.0.1:0", "--members", "members.txt"],
         cwd=folder,
         stdout=subprocess.PIPE,
-        preexec_fn=lambda: resource.setrlimit(resource.RLIMIT_NOFILE, (FILE_LIMIT, FILE_LIMIT)),
+        preexec_fn=lambda: resource.setrlimit(resource.RLIMIT_NOFILE, (file_limit, file_limit)),
     )
     try:
         yield int(server.stdout.readline().rsplit(b":", 1)[1])
@@ -103,6 +103,31 @@ def no_crowd_keeps_a_member_out(name, habit):
         assert watcher.lines.readline().startswith("news added 410.0 mm"), "a watcher was cut off"
 
 
+def seat_watchers(port, members, each):
+    watchers = [log_in(port, f"player-{i}") for i in range(members) for _ in range(each)]
+    for watcher in watchers:
+        assert watcher.ask("watch").startswith("ok")
+    return watchers
+
+
+def no_stranger_fills_a_busy_server(members, watchers_each, strangers):
+    """These add up to the 704 connections that fit in 1,024 files."""
+    with small_server(1024) as port:
+        assert log_in(port, "olga").ask("deadline 2040-01-01T00:00:00Z").startswith("ok")
+        watchers = seat_watchers(port, members, watchers_each)
+        crowd = [Client(port) for _ in range(strangers)]
+        for _ in range(6):
+            for client in crowd:
+                client.send("\n")
+            time.sleep(0.5)
+
+        ann = log_in(port, "ann")
+        assert ann.ask("guess 800 2027-03-01") == "ok your guess is 800.0 mm on 2027-03-01\n"
+        assert log_in(port, "olga").ask("add 410 2020-02-01").startswith("ok")
+        for watcher in watchers:
+            assert watcher.lines.readline().startswith("news added 410.0"), "a watcher was cut off"
+
+
 def members_can_use_every_slot():
     """Sharing out the slots costs a large club none of them, and idle strangers still give way."""
     with small_server() as port:
@@ -129,6 +154,10 @@ def find_fault(check, *arguments):
 if __name__ == "__main__":
     cases = [(members_can_use_every_slot,)]
     cases += [(no_crowd_keeps_a_member_out, who, habit) for who in [None, "bo"] for habit in HABITS]
+    cases += [
+        (no_stranger_fills_a_busy_server, *counts)
+        for counts in [(353, 1, 351), (50, 10, 204), (65, 10, 54)]
+    ]
     with multiprocessing.Pool(6) as pool:
         faults = [fault for fault in pool.starmap(find_fault, cases, chunksize=1) if fault]
     assert not faults, "\n".join(faults)

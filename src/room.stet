@@ -18,14 +18,16 @@ data Seat { id: SeatId, holder: Holder }
 pub shared port Room = Seating { seat_stranger, seat_member, leave, is_seated }
 
 // The seats are in the order that their holders took them.
-pub type Seating { seats_for_strangers: Int, seats: List<Seat> = [], last_id: Int = 0 }
+pub type Seating { max_connections: Int, seats: List<Seat> = [], last_id: Int = 0 }
+  // Strangers never fill the server, unless members have left them no more than one seat.
+  claim @seats.size < @max_connections or @seats.count(seat => seat.holder is :strangers) <= 1
 
-pub fn new(max_connections: Int) -> Seating { Seating { seats_for_strangers: max_connections / 2 } }
+pub fn new(max_connections: Int) -> Seating { Seating { max_connections } }
 
 pub fn Seating.seat_stranger(edit self) -> SeatId {
   @last_id = @last_id +% 1  // An id only has to differ from those that are still in use.
   id = SeatId(@last_id)
-  @take_seat(Seat { id, holder: :strangers }, @seats_for_strangers)
+  @take_seat(Seat { id, holder: :strangers }, @max_connections / 2)
   id
 }
 

@@ -88,26 +88,29 @@ def gather_crowd(port, name, habit):
     return crowd
 
 
-def no_crowd_keeps_a_member_out(name, habit):
-    with small_server() as port:
-        watcher = log_in(port, "ann")
+def seat_watchers(port, members, each):
+    watchers = [log_in(port, f"player-{i}") for i in range(members) for _ in range(each)]
+    for watcher in watchers:
         assert watcher.ask("watch").startswith("ok")
+    return watchers
 
+
+def expect_news(port, watchers):
+    assert log_in(port, "olga").ask("add 410 2020-02-01").startswith("ok")
+    for watcher in watchers:
+        assert watcher.lines.readline().startswith("news added 410.0 mm"), "a watcher was cut off"
+
+
+def no_crowd_keeps_a_member_out(name, habit, members):
+    with small_server() as port:
+        watchers = seat_watchers(port, members, 1)
         crowd = gather_crowd(port, name, habit)
         for _ in range(30):
             for client in crowd:
                 client.send(HABITS[habit][1])
             time.sleep(0.1)
 
-        assert log_in(port, "olga").ask("add 410 2020-02-01").startswith("ok")
-        assert watcher.lines.readline().startswith("news added 410.0 mm"), "a watcher was cut off"
-
-
-def seat_watchers(port, members, each):
-    watchers = [log_in(port, f"player-{i}") for i in range(members) for _ in range(each)]
-    for watcher in watchers:
-        assert watcher.ask("watch").startswith("ok")
-    return watchers
+        expect_news(port, watchers)
 
 
 def no_stranger_fills_a_busy_server(members, watchers_each, strangers):
@@ -123,9 +126,7 @@ def no_stranger_fills_a_busy_server(members, watchers_each, strangers):
 
         ann = log_in(port, "ann")
         assert ann.ask("guess 800 2027-03-01") == "ok your guess is 800.0 mm on 2027-03-01\n"
-        assert log_in(port, "olga").ask("add 410 2020-02-01").startswith("ok")
-        for watcher in watchers:
-            assert watcher.lines.readline().startswith("news added 410.0"), "a watcher was cut off"
+        expect_news(port, watchers)
 
 
 def members_can_use_every_slot():
@@ -153,7 +154,11 @@ def find_fault(check, *arguments):
 
 if __name__ == "__main__":
     cases = [(members_can_use_every_slot,)]
-    cases += [(no_crowd_keeps_a_member_out, who, habit) for who in [None, "bo"] for habit in HABITS]
+    cases += [
+        (no_crowd_keeps_a_member_out, who, habit, members)
+        for who, members in [("bo", 1), (None, 1), (None, SLOTS * 3 // 4), (None, SLOTS - 2)]
+        for habit in HABITS
+    ]
     cases += [
         (no_stranger_fills_a_busy_server, *counts)
         for counts in [(353, 1, 351), (50, 10, 204), (65, 10, 54)]

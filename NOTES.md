@@ -25,7 +25,7 @@ The owner has settled these:
 4. The results show every guess. The closest depth wins, then the closest date, and then the earlier submission.
 5. A guess, a reading, an applied sheet or an earliest day that the server has acknowledged is never lost, whatever restarts it.
 6. Only the operator can change the readings, the deadline or the earliest day.
-7. No member or stranger can keep me out by holding connections open.
+7. No member or stranger can keep me out by holding connections open, even when members hold most of them. The server may be full when signed-in members by themselves hold all or nearly all.
 8. A guess is marked in the results exactly when its owner acted as operator, and the mark changes nobody's rank.
 9. A sheet is applied whole, exactly as its preview showed, or not at all, whatever else is sent and whatever restarts the server.
 10. After a sheet, the season stands just as if its readings had been added day by day under the present earliest day.
@@ -61,7 +61,7 @@ The owner has settled these:
 - A depth is from 0 to 99,999.9 mm. A finer one is refused and not rounded, and so is a negative one from a drifting sensor.
 - A season holds at most 10,000 readings, and a line at most 1,024 bytes.
 - Any error before sign-in closes the connection, and so does the next use of a token that's been taken off the list.
-- A member may have ten connections open, and clients who haven't signed in may have half of the server's between them. One more closes the oldest of theirs, with a `bye`.
+- A member may have ten connections open, and clients who haven't signed in may have half of the server's between them. Those clients also have to leave 32 free, or half of what members aren't using if that's fewer, though one of them may always stay. One more closes the oldest of theirs, with a `bye`.
 - A data folder's owner counts as having access to it. So a server that runs as root makes another account's folder its own, and any other server refuses to start on one. Only the folder's mode and owner are changed, since the files can't be reached through it, and they're only checked at a start.
 - A connection that's idle for ten minutes is closed, unless it's watching. A watcher who reconnects catches up with `readings`.
 - After `error unsure`, a change may or may not have been saved. It's safe to send it again, but a refusal then doesn't mean that the first try failed, so check with `mine` or `status`. After an unsure `apply`, send the sheet again: if it was saved, nothing would change, or the contest is finished.

@@ -84,6 +84,9 @@ try:
     rows = [f"{date_of(day)}," for day in first] + [f"{date_of(day)},99999.9" for day in second]
     rows = [row.ljust(1024) for row in reversed(rows)]
     assert Client("olga").preview(rows + [""])[0].startswith("error season_full:")
+    assert Client("olga").ask(f"earliest {date_of(DAYS + 181)}")[0].startswith("ok")
+    assert Client("olga").preview(rows)[0].startswith("error too_old:")  # Its last row is.
+    assert Client("olga").ask(f"earliest {date_of(DAYS + 180)}")[0].startswith("ok")
     apply(
         rows,
         [f"{date_of(day)}: 100.0 mm to none" for day in first]

@@ -1,10 +1,6 @@
 # Notes
 
-## Open questions about the spec
-- **Should a server that runs as root take over a data folder that another account owns?** The owner has access whatever the mode, and root can take that away, so the program does, and logs it. After one start with `sudo`, the usual account can't use the folder until it's given back. The other choice is to refuse to start.
-- **Should rule 7 cover a stranger who shares my public address?** Stet's listener keeps the last eighth of the connections for addresses that hold fewer than eight. So on a server that's nearly full, such a stranger could have me turned away. The program keeps that limit, since it also holds back a flood from one address. It doesn't apply through a tunnel or on a private network.
-
-The owner has settled these:
+## Questions that the owner has settled
 - **The middle guess stays hidden until the peak is confirmed,** even after the deadline, since a median would give guesses away (rule 1).
 - **An early thaw needn't end the contest.** The operator can set the earliest day that counts as low, which amends the spec's seven-day rule (rule 2). A season that never sets it can still be ended by a week's thaw in October.
 - **A player who is made an operator stays in the contest,** since the club needs stand-ins. The results show that they acted as operator (rule 8).

@@ -4,55 +4,12 @@ import tasks
 import server/scenarios {
   checkpoint, kill, power_loss, send_sigterm, set_disk_fault, start, wait, write_bytes, write_file,
 }
+import ./end_to_end/helpers {
+  add_each_day, add_peak_and_melt, appoint, connect, list_members, log_in, members, open_entries,
+  receive, restart, send, set_far_deadline, was_accepted, with_server,
+}
 
 with scenarios
-
-const names = ["olga", "ann", "bo", "cy", "di"]
-const members = """
-  olga 1 token-that-is-for-olga
-  ann 0 token-that-is-for-ann
-  bo 0 token-that-is-for-bo
-  cy 0 token-that-is-for-cy
-  di 0 token-that-is-for-di
-
-  """
-
-// Starts the server, with each member signed in on a connection of that name.
-pub fn with_server(scene: fn()) {
-  settings = ["--listen", "127.0.0.1:8090", "--members", "members.txt"]
-  scenarios.run(main, settings: settings, files: [("members.txt", members)], () => {
-    log_everyone_in()
-    scene()
-  })
-}
-
-fn log_everyone_in() {
-  for name in names { log_in(name, name) }
-}
-
-pub fn log_in(connection: Str, name: Str) {
-  connect(connection)
-  expect send(connection, "login token-that-is-for-{name}").starts_with("ok signed in as {name} ")
-}
-
-pub fn connect(connection: Str) {
-  expect receive(connection) == "Guess the peak snowpack! Begin with: login TOKEN"
-}
-
-pub fn restart() {
-  start([])
-  for name in names { scenarios.close(name) }
-  log_everyone_in()
-}
-
-pub fn receive(connection: Str) -> Text {
-  write_bytes(connection, "", 1s).bytes().utf8_lossy().trim_end()
-}
-
-// Sends a line on the named connection, which stays open, and returns what arrives.
-pub fn send(connection: Str, line: Str) -> Text {
-  write_bytes(connection, "{line}\n", 10s).bytes().utf8_lossy().trim_end()
-}
 
 test "readings are listed in order, and outlast a power failure and a restart" {
   with_server(() => {
@@ -82,14 +39,6 @@ test "a reading is refused unless its day is after the last one, and has begun" 
     scenarios.move_clock(1h)  // It's now the 2nd in Kiribati.
     expect send("olga", "add 411 2027-03-02").starts_with("ok")
   })
-}
-
-// Adds a peak of 800 mm on 2027-02-10, and then that many low days.
-pub fn add_peak_and_melt(days: Int) {
-  expect send("olga", "add 800 2027-02-10").starts_with("ok")
-  for day in 11..11 + days {
-    expect send("olga", "add 680 2027-02-{day}").starts_with("ok")
-  }
 }
 
 test "the count of low days carries on after a restart, and the seventh confirms the peak" {
@@ -139,17 +88,6 @@ test "the operator can move the deadline until it passes" {
   })
 }
 
-// Olga adds that depth for each day from `first` to `last`. This returns the last reply.
-pub fn add_each_day(depth: Str, month: Str, first: Int, last: Int) -> Text {
-  var reply = ""
-  for day in first..=last {
-    reply = send("olga", "add {depth} {month}-{day.zero_pad(2)}")
-    expect reply.starts_with("ok added")
-  }
-
-  reply
-}
-
 fn add_autumn_thaw() -> Text {
   expect send("olga", "add 2.5 2026-10-03").starts_with("ok")
   add_each_day("0", "2026-10", 4, 10)
@@ -165,7 +103,7 @@ test "with no earliest day, an autumn thaw confirms the peak" {
 test "a season outlasts an autumn thaw, and its results show who stood in as operator" {
   with_server(() => {
     expect send("bo", "watch").starts_with("ok")
-    expect send("olga", "deadline 2040-01-01T00:00:00Z").starts_with("ok")
+    set_far_deadline()
     expect send("olga", "earliest 2026-11-05") == "ok low days count from 2026-11-05"
     expect send("ann", "earliest 2026-11-05").starts_with("error not_operator:")
     expect send("olga", "earliest 2026-02-30").starts_with("error bad_date:")
@@ -231,10 +169,6 @@ test "a mistyped earliest day can be mended after the deadline" {
     expect send("ann", "guess 800 2027-02-10").starts_with("error closed:")
     expect add_each_day("680", "2027-02", 18, 24).ends_with("confirmed at 800.0 mm on 2027-02-10")
   })
-}
-
-pub fn open_entries() {
-  expect send("olga", "deadline 2027-03-02T09:00:00Z").starts_with("ok")
 }
 
 test "each player holds one guess, which outlasts a power failure and a restart" {
@@ -367,19 +301,6 @@ test "a watcher hears all that the operator does from then on, and nothing of gu
     expect news[7]
       == "news added 680.0 mm on 2027-02-17; the peak is confirmed at 800.0 mm on 2027-02-10"
   })
-}
-
-// Replaces the club's list, and waits until the server has read it.
-pub fn list_members(list: Str) {
-  write_file("members.txt", list)
-  wait(10s)
-}
-
-// Makes these members operators beside Olga, and the rest players.
-pub fn appoint(stand_ins: [Str]) {
-  var list = Text(members)
-  for name in stand_ins { list = list.replace("{name} 0", "{name} 1") }
-  list_members(list)
 }
 
 test "a watcher who is taken off the club's list gets no more news" {
@@ -640,9 +561,6 @@ test "no role but 1 makes an operator" {
     expect send("ann", "add 410 2027-02-01").starts_with("error not_operator:")
   })
 }
-
-// This is also false if a fault ended the connection before the reply.
-fn was_accepted(name: Str, line: Str) -> Bool { send(name, line).starts_with("ok") }
 
 test "whatever fails, no acknowledged guess or reading is lost" {
   with_server(() => {

@@ -1,22 +1,20 @@
 // Checks the club's middle guess in `status`, on the real main.
 import tasks
 import server/scenarios { kill, move_clock, start }
-import ./main {
-  add_peak_and_melt, appoint, list_members, log_in, open_entries, receive, restart, send,
-  with_server,
+import ./end_to_end/helpers {
+  add_peak_and_melt, appoint, list_members, log_in, open_entries, preview, receive, restart,
+  rows_from, send, set_far_deadline, with_server,
 }
 
 with scenarios
 
 fn enter(guesses: [(Str, Str)]) {
-  expect send("olga", "deadline 2040-01-01T00:00:00Z").starts_with("ok")
+  set_far_deadline()
   for (name, guess) in guesses { expect send(name, "guess {guess}").starts_with("ok") }
 }
 
 fn preview_peak() -> Text {
-  melt = List.filled_by(7, i => "2026-03-{16 + i},510\n").join("")
-  expect send("olga", "load").starts_with("ok")
-  send("olga", "2026-03-15,600\n{melt}end")
+  preview("olga", "2026-03-15,600\n{rows_from("2026-03-16", 7, "510")}")
 }
 
 fn confirm_peak() {

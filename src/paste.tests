@@ -1,23 +1,12 @@
 // Pastes sheets into the real main. Each test begins on 2027-03-01, just after 09:00 UTC.
 import tasks
-import time
 import server/scenarios { kill, move_clock, power_loss, set_disk_fault, write_bytes }
-import ./main {
-  add_each_day, add_peak_and_melt, appoint, list_members, log_in, open_entries, receive, restart,
-  send, with_server,
+import ./end_to_end/helpers {
+  add_each_day, add_peak_and_melt, appoint, list_members, load, log_in, open_entries, preview,
+  receive, restart, rows_from, send, set_far_deadline, with_server,
 }
 
 with scenarios
-
-fn load(connection: Str) {
-  expect send(connection, "load") == "ok send rows like 2027-01-06,410.5 and then: end"
-}
-
-// Returns the reply to `end`.
-fn preview(connection: Str, lines: Str) -> Text {
-  load(connection)
-  send(connection, "{lines}\nend")
-}
 
 const station_file = """
   # Station 12
@@ -30,7 +19,7 @@ const station_file = """
   """
 
 fn preview_station_file() {
-  expect send("olga", "deadline 2040-01-01T00:00:00Z").starts_with("ok")
+  set_far_deadline()
   expect send("olga", "earliest 2026-02-01").starts_with("ok")
   expect send("ann", "guess 500 2026-03-05").starts_with("ok")
   expect send("bo", "guess 650 2026-03-20").starts_with("ok")
@@ -148,12 +137,6 @@ test "a sheet is judged by the season and the clock at `end`, and a watcher gets
     expect receive("olga").starts_with("news added 4.0 mm")
     expect send("olga", "end").starts_with("  2027-03-02: 4.0 mm to 5.0 mm\nok would revise 1 day;")
   })
-}
-
-// One row for each of `count` days.
-fn rows_from(first: Str, count: Int, depth: Str) -> Text {
-  day = time.Date.read(first) else panic("that's a date")
-  List.filled_by(count, i => "{day.plus_days(i) else panic("that's a date")},{depth}").join("\n")
 }
 
 fn apply_station_file() {
@@ -379,7 +362,7 @@ const too_old = "error too_old: a new day can't be over 180 days before the earl
 
 test "a sheet with last winter's rows is refused, once there's an earliest day" {
   with_server(() => {
-    expect send("olga", "deadline 2040-01-01T00:00:00Z").starts_with("ok")
+    set_far_deadline()
     rows = "2026-03-28,812.3\n2026-12-01,105"
     expect preview("olga", rows).contains("ok would revise 2 days;")
     expect send("olga", "earliest 2026-12-01").starts_with("ok")
@@ -394,7 +377,7 @@ test "a sheet with last winter's rows is refused, once there's an earliest day" 
 
 test "a sheet can add a day 180 days before the earliest, and mend or remove one of any age" {
   with_server(() => {
-    expect send("olga", "deadline 2040-01-01T00:00:00Z").starts_with("ok")
+    set_far_deadline()
     expect send("olga", "add 50 2026-03-28\nearliest 2026-12-01").count("ok ") == 2
     expect preview("olga", each("2026-06-03,5", "2026-06-03,0", "0000-01-01,5")) == too_old
     expect preview("olga", "2026-03-28,50\n2026-06-03,") == "ok nothing would change"
@@ -426,7 +409,7 @@ test "`too_old` comes after too many lines, and before too many readings or an o
 
 test "a line that gets `error unknown` discards the preview" {
   with_server(() => {
-    expect send("olga", "deadline 2040-01-01T00:00:00Z").starts_with("ok")
+    set_far_deadline()
     expect preview("olga", "2026-03-15,4100\n{rows_from("2026-03-16", 7, "510")}")
       .ends_with("the peak is confirmed at 4100.0 mm on 2026-03-15")
     expect send("olga", each("load station.csv", "lod", "2026-03-15,410", "end"))
@@ -438,7 +421,7 @@ test "a line that gets `error unknown` discards the preview" {
 
 test "a preview outlasts a blank line, other refusals and a typo on another connection" {
   with_server(() => {
-    expect send("olga", "deadline 2040-01-01T00:00:00Z").starts_with("ok")
+    set_far_deadline()
     expect preview("olga", "2026-03-01,5").contains("ok would revise")
     expect send("olga", "\nstatus\nresults").contains("error unconfirmed:")
     log_in("olga's phone", "olga")
@@ -480,7 +463,7 @@ test "whatever follows a preview, it can be applied just if nothing got `error u
 
 test "a sheet may begin with a byte-order mark" {
   with_server(() => {
-    expect send("olga", "deadline 2040-01-01T00:00:00Z").starts_with("ok")
+    set_far_deadline()
     expect preview("olga", "\u{feff}{each("Date,x\n", "# St\n", "\n", "")}2026-03-01,5") == """
         2026-03-01: none to 5.0 mm
       ok would revise 1 day; then the high is 5.0 mm on 2026-03-01, with 0 of 7 low days

@@ -1,13 +1,13 @@
 // Starts the real main on a data folder that was put back with another mode or owner.
 import server/scenarios { checkpoint, main_host, send_sigterm, start }
-import ./main { restart, send, with_server }
+import ./end_to_end/helpers { restart, send, set_far_deadline, with_server }
 
 with scenarios
 
 const warning = "other accounts had access to the data folder"
 
 fn stop_after_guess() {
-  expect send("olga", "deadline 2040-01-01T00:00:00Z").starts_with("ok")
+  set_far_deadline()
   expect send("ann", "guess 812.3 2027-03-28").starts_with("ok")
   send_sigterm()
 }

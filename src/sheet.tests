@@ -1,3 +1,4 @@
+// Checks a sheet's lines by themselves. The tests in end_to_end/ send sheets to the server.
 import ./requests
 
 // It's 2027-03-01 everywhere, and the 2nd nowhere.

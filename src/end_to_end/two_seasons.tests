@@ -3,8 +3,8 @@
 // contest's answers, and this covers the code between those and the socket.
 import sim
 import server/scenarios { checkpoint, power_loss, set_disk_fault, write_bytes }
-import ./end_to_end/helpers { connect, open_entries, restart, send, with_server }
-import ./replies
+import ./helpers { connect, open_entries, restart, send, with_server }
+import ../replies
 
 with scenarios
 

@@ -1,6 +1,8 @@
 // Starts the real main on a data folder that was put back with another mode or owner.
+import file_details
+import io
 import server/scenarios { checkpoint, main_host, send_sigterm, start }
-import ./end_to_end/helpers { restart, send, set_far_deadline, with_server }
+import ./helpers { restart, send, set_far_deadline, with_server }
 
 with scenarios
 

@@ -3,7 +3,7 @@
 // from the first build, which had no earliest day and no operator's mark.
 import codec
 import server/scenarios { checkpoint, send_sigterm, start, write_file }
-import ./end_to_end/helpers { restart, send, with_server }
+import ./helpers { restart, send, with_server }
 
 with scenarios
 

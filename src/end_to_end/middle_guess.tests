@@ -1,7 +1,7 @@
 // Checks the club's middle guess in `status`, on the real main.
 import tasks
 import server/scenarios { kill, move_clock, start }
-import ./end_to_end/helpers {
+import ./helpers {
   add_peak_and_melt, appoint, list_members, log_in, open_entries, preview, receive, restart,
   rows_from, send, set_far_deadline, with_server,
 }

@@ -2,7 +2,7 @@
 // NOTES.md. This covers what the proofs leave out: parsing, wording, news and restarts.
 import time
 import server/scenarios { kill, move_clock, power_loss }
-import ./end_to_end/helpers { appoint, preview, receive, restart, send, with_server }
+import ./helpers { appoint, preview, receive, restart, send, with_server }
 
 with scenarios
 

@@ -2,16 +2,21 @@
 """Crowds a small server with connections. Whatever they do, the other members can still play."""
 import contextlib
 import multiprocessing
-import os
-import resource
 import socket
-import subprocess
 import tempfile
 import time
 
+import rig
+
 FILE_LIMIT = 256
 SLOTS = 160  # This is how many connections the listener fits in that many files.
-MEMBERS = {"olga": 1, "ann": 0, "bo": 0} | {f"player-{i}": 0 for i in range(353)}
+PLAYERS = ["ann", "bo"] + [f"player-{i}" for i in range(353)]
+
+# With these, the server soon has to wait for a client that doesn't read.
+SMALL_BUFFERS = [
+    (socket.SOL_SOCKET, socket.SO_RCVBUF, 4096),
+    (socket.IPPROTO_TCP, socket.TCP_MAXSEG, 536),
+]
 
 # The ways to hold on to a connection: what's sent at first, and then ten times a second.
 HABITS = {
@@ -31,57 +36,25 @@ HABITS = {
 def small_server(file_limit=FILE_LIMIT):
     """Runs a server in a folder of its own, and yields its port."""
     folder = tempfile.mkdtemp(dir=".")
-    with open(f"{folder}/members.txt", "w") as members:
-        for name, role in MEMBERS.items():
-            members.write(f"{name} {role} token-that-is-for-{name}\n")
-
-    server = subprocess.Popen(
-        [os.environ["PROGRAM"], "--listen", "127.0.0.1:0", "--members", "members.txt"],
-        cwd=folder,
-        stdout=subprocess.PIPE,
-        preexec_fn=lambda: resource.setrlimit(resource.RLIMIT_NOFILE, (file_limit, file_limit)),
-    )
-    try:
-        yield int(server.stdout.readline().rsplit(b":", 1)[1])
-    finally:
-        server.terminate()
-        server.wait()
+    rig.list_members(PLAYERS, folder)
+    with rig.Server(folder, port=0, file_limit=file_limit) as server:
+        yield server.port
 
 
-class Client:
-    def __init__(self, port):
-        self.socket = socket.socket()
-        self.socket.settimeout(60)
-
-        # With small buffers, the server soon has to wait for a client that doesn't read.
-        self.socket.setsockopt(socket.SOL_SOCKET, socket.SO_RCVBUF, 4096)
-        self.socket.setsockopt(socket.IPPROTO_TCP, socket.TCP_MAXSEG, 536)
-        self.socket.connect(("127.0.0.1", port))
-        self.lines = self.socket.makefile()
-        self.was_let_in = self.lines.readline().startswith("Guess the peak")
-
-    def send(self, text):
-        with contextlib.suppress(OSError):  # The server may have hung up.
-            self.socket.sendall(text.encode())
-
-    def ask(self, request):
-        self.send(request + "\n")
-        return self.lines.readline()
+def connect(port):
+    return rig.Client(port, SMALL_BUFFERS)
 
 
 def log_in(port, name):
-    client = Client(port)
-    assert client.was_let_in, f"{name} was turned away"
-    assert client.ask(f"login token-that-is-for-{name}").startswith("ok")
-    return client
+    return rig.log_in(port, name, SMALL_BUFFERS)
 
 
 def gather_crowd(port, name, habit):
     """Opens all the connections that it can. With no name, they're a stranger's."""
     crowd = []
-    while len(crowd) < FILE_LIMIT and (client := Client(port)).was_let_in:
+    while len(crowd) < FILE_LIMIT and (client := connect(port)).was_let_in:
         if name:
-            client.ask(f"login token-that-is-for-{name}")
+            client.ask(f"login {rig.token_of(name)}")
         client.socket.setblocking(False)
         client.send(HABITS[habit][0])
         crowd.append(client)
@@ -118,23 +91,23 @@ def no_stranger_fills_a_busy_server(members, watchers_each, strangers):
     with small_server(1024) as port:
         assert log_in(port, "olga").ask("deadline 2040-01-01T00:00:00Z").startswith("ok")
         watchers = seat_watchers(port, members, watchers_each)
-        crowd = [Client(port) for _ in range(strangers)]
+        crowd = [connect(port) for _ in range(strangers)]
         for _ in range(6):
             for client in crowd:
                 client.send("\n")
             time.sleep(0.5)
 
         ann = log_in(port, "ann")
-        assert ann.ask("guess 800 2027-03-01") == "ok your guess is 800.0 mm on 2027-03-01\n"
+        assert ann.ask("guess 800 2027-03-01") == "ok your guess is 800.0 mm on 2027-03-01"
         expect_news(port, watchers)
 
 
 def members_can_use_every_slot():
     """Sharing out the slots costs a large club none of them, and idle strangers still give way."""
     with small_server() as port:
-        arrivals = [Client(port) for _ in range(SLOTS // 2)]
+        arrivals = [connect(port) for _ in range(SLOTS // 2)]
         for i, client in enumerate(arrivals):
-            assert client.ask(f"login token-that-is-for-player-{i}").startswith("ok")
+            assert client.ask(f"login {rig.token_of(f'player-{i}')}").startswith("ok")
 
         members = arrivals + [log_in(port, f"player-{i}") for i in range(SLOTS // 2, SLOTS - 1)]
         strangers = gather_crowd(port, None, "goes idle")

@@ -1,6 +1,6 @@
 // `apply`: how long a preview lasts, and that a sheet is applied whole or not at all.
 import tasks
-import server/scenarios { power_loss, write_bytes }
+import server/scenarios { kill, power_loss, write_bytes }
 import ./helpers {
   add_peak_and_melt, appoint, log_in, open_entries, preview, receive, restart, rows_from, send,
   set_far_deadline, with_server,
@@ -89,6 +89,40 @@ test "a preview outlasts a blank line, other refusals and a typo on another conn
     expect send("olga's phone", "lod").starts_with("error unknown:")
     expect send("olga", "apply")
       == "ok revised 1 day; the high is 5.0 mm on 2026-03-01, with 0 of 7 low days"
+  })
+}
+
+test "a preview outlasts refused changes and `watch`, and its news follows the reply to `apply`" {
+  with_server(() => {
+    set_far_deadline()
+    expect preview("olga", "2026-03-01,5").contains("ok would revise")
+    expect send("olga", "add 1.23 2026-03-02").starts_with("error bad_depth:")
+    expect send("olga", "retract 2026-03-09").starts_with("error not_latest:")
+    expect send("olga", "guess 5 2026-03-01").starts_with("error not_player:")
+    expect send("olga", "watch") == "ok watching for news"
+    expect send("olga", "apply") == """
+      ok revised 1 day; the high is 5.0 mm on 2026-03-01, with 0 of 7 low days
+      news 2026-03-01: none to 5.0 mm
+      news revised 1 day; the high is 5.0 mm on 2026-03-01, with 0 of 7 low days
+      """
+  })
+}
+
+test "a sheet can remove the only reading, and the season then starts afresh" {
+  with_server(() => {
+    set_far_deadline()
+    expect send("olga", "add 5 2026-03-01").starts_with("ok")
+    expect send("ann", "watch").starts_with("ok")
+    expect preview("olga", "2026-03-01,").contains("ok would revise")
+    expect send("olga", "apply") == "ok revised 1 day; there are no readings yet"
+    expect receive("ann") == """
+      news 2026-03-01: 5.0 mm to none
+      news revised 1 day; there are no readings yet
+      """
+    kill()
+    restart()
+    expect send("ann", "status").ends_with("ok there are no readings yet")
+    expect send("olga", "add 4 2026-02-01").starts_with("ok added")
   })
 }
 

@@ -1,7 +1,8 @@
 // Signing in, and what follows from a change to the club's list.
 import server/scenarios { start, write_bytes }
 import ./helpers {
-  add_peak_and_melt, connect, list_members, log_in, members, open_entries, send, with_server,
+  add_peak_and_melt, connect, list_members, log_in, members, open_entries, receive, send,
+  set_far_deadline, with_server,
 }
 
 with scenarios
@@ -13,6 +14,10 @@ test "a stranger is refused once, and the lines after that aren't run" {
       ("readings", "signed_out"),
       ("watch", "signed_out"),
       ("add 410 2027-02-01", "signed_out"),
+      ("guess 1.23 2026-03-01", "bad_depth"),
+      ("load", "signed_out"),
+      ("apply", "signed_out"),
+      ("end", "unknown"),
       ("login token-that-is-for-nobody", "bad_token"),
     )
     connect("stranger")
@@ -20,6 +25,27 @@ test "a stranger is refused once, and the lines after that aren't run" {
     expect reply.bytes().starts_with("error {reason}:")
     expect not reply.contains("signed in")
     expect reply.is_closed()
+  })
+}
+
+test "a line that can't be read is refused for that, whoever sends it" {
+  with_server(() => {
+    set_far_deadline()
+    expect send("ann", "add 1.23 2026-03-01").starts_with("error bad_depth:")
+    expect send("ann", "add 1.2 2026-03-01").starts_with("error not_operator:")
+  })
+}
+
+test "a watcher who signs in as someone else is that member, and hears the news once" {
+  with_server(() => {
+    set_far_deadline()
+    expect send("ann", "guess 800 2027-03-01").starts_with("ok")
+    expect send("ann", "watch").starts_with("ok")
+    expect send("ann", "login token-that-is-for-bo").starts_with("ok signed in as bo ")
+    expect send("ann", "mine") == "ok you haven't guessed"
+    expect send("olga", "add 5 2026-03-01").starts_with("ok")
+    expect receive("ann")
+      == "news added 5.0 mm on 2026-03-01; the high is 5.0 mm on 2026-03-01, with 0 of 7 low days"
   })
 }
 

@@ -104,3 +104,25 @@ pub const saved_by_middle_guess_build = SavedSeason {
     e2QGwX62gt8fr5mCO5/hoWAZF1FwGc9OGfQBGRZRGegDGRdRGVIDGRhRGVIDGRlRGVIDGRpRGVIDGRtRGVIDGRxRGVIDCg==
     """,
 }
+
+// A sheet added the peak and five low days, and `add` the sixth. Before those, an `add` of ann's
+// and an `apply` with no preview were refused.
+pub const saved_by_too_old_build = SavedSeason {
+  stopped: """
+    CgoKCgoKCgoKCgoKCgoKCgoKCgoKCgoKCgoKCgoKCgoKCgoKCgoKCgoKCgoKCjIyMDMwNzA4NDUgIzIgMzQzCgoyMzI2Njg5
+    MjY5IDAgU4XfHw4joKefs4H3gjuf4aGnAisIn2AZFlEZ6AMZF1EZUgMZGFEZUgMZGVEZUgMZGlEZUgMZG1EZUgMZHFEZUgPg
+    YURvbGdhgolL2WcfAIBfQF4nhAMAgrlOBLICZEJib4KOICLWgisIn2AZFlEZhAMBQ2FuboKOICLWgisIn2AZFlEZ6AMCY8E4
+    3B8AgF9AXieEA8LNR6YDKwinZnvHGRZRGegD4BkXURlSA+AZGFEZUgPgGRlRGVID4BkaURlSA+AZG1EZUgPggiCEe/2CKwif
+    YBkWURnoAwXCw12CKwifYBkcURlSA4IghHv9gisIn2AZFlEZ6AMGCgoyMTg0MjEzNDk2IDEgCg==
+    """,
+  killed: """
+    CjIxODQyMTM0OTYgMSAKCjMwMzQ0MjkyMyAxNSBThd8fDiOgp5+zgfeCO5/hoWDgYIKJS9ln4ACCuU4EsgBgYAoKMTU0ODc5
+    ODU1OSA2NSBUYnVpbGTH6WpnNQ/VSQoKMzg5NzA1Nzc0MyA2NSBDgzp0nOmb6oLfMOY9RG9sZ2HAKRUe7aEmMnxkBsHjyx8A
+    gF9AXieEAwoKMTYyMjQ4MDI5NSAxNTIgQ4M6dJzpm+qC3zDmPUJib8CZ7x6loyYyfGQGwRiHgisIn2AZFlEZhAMKCjE0NTQ2
+    Nzg4MjAgMjEwIEODOnSc6Zvqgt8w5j1DYW5uwJnvHjekJjJ8ZAbBGIeCKwifYBkWURnoAwoKOTI5MDQxNDYyIDI2OSBGgzp0
+    nOmb6oLfMOY9Q2FubsCZ7x6fpCYyfGQGwU7PgisIn2AZFlH7SgoKNTQ5NTI0MzM1IDMyNiBGgzp0nOmb6oLfMOY9RG9sZ2HA
+    KRUeBqUmMnxkBsF+tuAKCjMxMjExNDExODIgMzc1IEODOnSc6Zvqgt8w5j1Eb2xnYcApFR6fpSYyfGQGwX62gt8fr5mCO5/h
+    oWDgbBkWURnoAxkXURlSAxkYURlSAxkZURlSAxkaURlSAxkbURlSAwoKMzMwMDEzMzcwMCA0NzMgQ4M6dJzpm+qC3zDmPURv
+    bGdhwCkVHkKmJjJ8ZAbBTs+CKwifYBkcURlSAwo=
+    """,
+}

@@ -4,7 +4,7 @@ import server/scenarios { checkpoint, send_sigterm, start, write_file }
 import ./helpers { restart, send, with_server }
 import ./old_builds {
   SavedSeason, confirmed_by_first_build, saved_by_earliest_day_build, saved_by_first_build,
-  saved_by_middle_guess_build, saved_by_sheets_build,
+  saved_by_middle_guess_build, saved_by_sheets_build, saved_by_too_old_build,
 }
 
 with scenarios
@@ -128,5 +128,12 @@ test "a season keeps a sheet that would now be too old" {
     expect send("olga", "load\n2025-03-28,60\n2026-11-08,85\nend\napply")
       .ends_with("ok revised 2 days; the peak is confirmed at 100.0 mm on 2026-11-01")
     expect_results()
+  })
+}
+
+test "a season's refused commands stay refused when it's opened" {
+  with_server(() => {
+    open_stopped_or_killed(saved_by_too_old_build)
+    play_last_day()
   })
 }

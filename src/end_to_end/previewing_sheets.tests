@@ -167,3 +167,23 @@ test "a byte-order mark may begin any line of a sheet, but doesn't make one a co
     expect send("olga", "\u{feff}status").starts_with("error unknown:")
   })
 }
+
+test "an `END` among the rows ends the sheet, and the rows after it discard the preview" {
+  with_server(() => {
+    set_far_deadline()
+    load("olga")
+    expect send("olga", "2026-03-01,5\nEND").contains("ok would revise 1 day;")
+    for line in ["2026-03-02,6", "end"] { expect send("olga", line).starts_with("error unknown:") }
+    expect send("olga", "apply").starts_with("error no_sheet:")
+    expect send("olga", "readings") == "ok 0 readings"
+  })
+}
+
+test "a file whose lines end in CR alone is one line" {
+  with_server(() => {
+    set_far_deadline()
+    rows = "2026-03-01,5\r2026-03-02,6\r"
+    expect preview("olga", "Date,x\r{rows}") == "ok nothing would change"
+    expect preview("olga", rows).starts_with("  line 1: bad_row\nerror bad_sheet:")
+  })
+}

@@ -1,6 +1,7 @@
 // The contest's state, with the commands that change it and the queries that read it. Commands are
-// logged and run again after a restart, so nothing here uses a port.
-part secrecy, previews
+// logged and run again after a restart, so nothing here uses a port. What's promised about each of
+// them is in proofs/.
+part proofs/commands, proofs/previews, proofs/secrecy
 
 import bytes { Bytes }
 import time
@@ -88,159 +89,6 @@ pub fn Contest.new() -> Contest {
 pub fn Contest.execute(edit self, command: Command) -> Answer fails Refusal {
   // A panic here would end the server, and again whenever a restart ran the logged command.
   claim never panics except [guesses.out_of_numbers]
-
-  // No player can change the readings, the earliest day or the deadline.
-  claim if command.sender.role is :player {
-    @pillow.readings == old @pillow.readings
-      and @pillow.earliest == old @pillow.earliest
-      and @entry_period.deadline == old @entry_period.deadline
-  }
-
-  // A command changes nobody's guess but its sender's, and only if it's an accepted guess.
-  claim if fails or command.action is not :submit_guess(_) { identical(@guesses, old @guesses) }
-  claim every name: Text {
-    name == command.sender.name or @guesses.held_by(name) == (old @guesses).held_by(name)
-  }
-
-  // The guesses and their order are final from the deadline on, and once the peak is confirmed.
-  spec is_late = old @entry_period.deadline is some(deadline) and command.received_at >= deadline
-  claim if is_late or old @entry_period.has_ended {
-    @entry_period.has_ended and identical(@guesses, old @guesses)
-  }
-
-  claim if (old @pillow).meets_rule() {
-    fails and identical(@guesses, old @guesses) and identical(@pillow, old @pillow)
-  }
-
-  // Until then, a player's guess is accepted, and the answer just repeats it.
-  claim if succeeds and command.action is :submit_guess(guess) {
-    @guesses.held_by(command.sender.name) == guess.stand_in()
-      and result is :own_guess(repeated)
-      and repeated == guess.stand_in()
-  }
-
-  claim if command.action is :submit_guess(_) {
-    succeeds
-      == (command.sender.role is :player
-        and old @entry_period.deadline is not none
-        and not (is_late or old @entry_period.has_ended or (old @pillow).meets_rule()))
-  }
-
-  // In a tie, a new or changed guess comes after all the others. A repeated one keeps its place.
-  claim every name: Text {
-    name == command.sender.name
-      or @guesses.submission_of(name) == (old @guesses).submission_of(name)
-  }
-
-  claim if @guesses.held_by(command.sender.name) == (old @guesses).held_by(command.sender.name) {
-    identical(@guesses, old @guesses)
-  } else {
-    every name: Text {
-      if (old @guesses).submission_of(name) is some(earlier) {
-        @guesses.submission_of(command.sender.name) is some(latest) and earlier < latest
-      }
-    }
-  }
-
-  // The operator's valid commands are accepted, and are stored and announced as they were sent.
-  spec before = old @pillow.readings
-  spec may_operate = command.sender.role is :operator and not (old @pillow).meets_rule()
-  claim if command.action is :set_deadline(deadline) {
-    succeeds
-      == (may_operate
-        and not (is_late or old @entry_period.has_ended)
-        and deadline > command.received_at)
-  }
-
-  claim if succeeds and command.action is :set_deadline(deadline) {
-    @entry_period.deadline == deadline
-      and result is :announced(:deadline_set(told))
-      and told == deadline
-  }
-
-  // No time zone is more than 14 hours ahead of UTC.
-  claim if command.action is :add_reading(reading) {
-    succeeds
-      == (may_operate
-        and before.size < 10_000
-        and every earlier in before { earlier.date < reading.date }
-        and (24 * reading.date.day_number() - 14) * 3_600_000_000 <= command.received_at.micros())
-  }
-
-  claim if succeeds and command.action is :add_reading(reading) {
-    @pillow.readings == before + [reading]
-      and result is :announced(:added(told, progress))
-      and told == reading
-      and @pillow.is_true_progress(progress)
-  }
-
-  claim if command.action is :retract_reading(date) {
-    succeeds == (may_operate and before.last()?.date == date)
-  }
-
-  claim if succeeds and command.action is :retract_reading(_) {
-    result is :announced(:retracted(told)) and before == @pillow.readings + [told]
-  }
-
-  claim if command.action is :set_earliest(day) {
-    succeeds == (may_operate and every reading in before { reading.date < day })
-  }
-
-  claim if succeeds and command.action is :set_earliest(day) {
-    @pillow.earliest == day and result is :announced(:earliest_set(told)) and told == day
-  }
-
-  // A sheet is applied just if the season is as it was when it was previewed, and then whole. The
-  // announcement lists every day that changed. `applies_as_previewed` ties that to the preview.
-  claim if succeeds and command.action is :apply_sheet(held) {
-    may_operate
-      and held is some(preview)
-      and preview.pillow == old @pillow
-      and @pillow.follows_rows(before, preview.rows)
-      and @pillow.has_not_overrun()
-      and result is :announced(:revised(changes, summary))
-      and pillow.are_the_changes(changes, before, @pillow.readings)
-      and (summary is none) == @pillow.readings.is_empty()
-      and if summary is some(progress) { @pillow.is_true_progress(progress) }
-  }
-
-  // Nothing else changes the readings, the earliest day or the deadline, or ends the entries early.
-  claim if fails or command.action is :submit_guess(_) | :set_deadline(_) | :set_earliest(_) {
-    @pillow.readings == before
-  }
-
-  claim if fails or command.action is not :set_earliest(_) {
-    @pillow.earliest == old @pillow.earliest
-  }
-
-  claim if fails or command.action is not :set_deadline(_) {
-    @entry_period.deadline == old @entry_period.deadline
-  }
-
-  claim @entry_period.has_ended == (is_late or old @entry_period.has_ended)
-
-  // Only adding a reading or applying a sheet can confirm the peak, and no reading follows the one
-  // that does. A new contest meets the condition, and so all do.
-  claim if (old @pillow).has_not_overrun() {
-    @pillow.has_not_overrun()
-      and if @pillow.meets_rule() and not (old @pillow).meets_rule() {
-        succeeds and command.action is :add_reading(_) | :apply_sheet(_)
-      }
-  }
-
-  // An operator's command that's accepted marks its sender for good, and nothing else marks anyone.
-  claim every name: Text {
-    @acted_as_operator.has(name)
-      == ((old @acted_as_operator).has(name)
-        or (succeeds and command.action is not :submit_guess(_) and name == command.sender.name))
-  }
-
-  // Watchers are told just what the operator was.
-  claim if succeeds and result is :announced(news) {
-    @news == old @news + [news]
-  } else {
-    @news == old @news
-  }
 
   sender = command.sender
   now = command.received_at

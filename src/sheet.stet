@@ -23,7 +23,7 @@ pub fn Sheet.add(edit self, line: Line) {
 }
 
 // No line is bad, none was dropped, and the rows are those of the lines, with no day left out or
-// made up. No depth is for a day that hasn't begun, even 14 hours ahead of UTC.
+// made up. No depth is for a day that hasn't begun.
 pub spec fn Sheet.has_just(self, rows: Rows, now: Moment) -> Bool {
   not @is_too_long
     and every line in @lines {
@@ -32,7 +32,7 @@ pub spec fn Sheet.has_just(self, rows: Rows, now: Moment) -> Bool {
         :bad(_) => false
         :row(date, depth) => rows.has(date)
           and rows[date] == depth
-          and (depth is none or (24 * date.day_number() - 14) * 3_600_000_000 <= now.micros())
+          and (depth is none or snow.has_begun_at_utc_plus_14(date, now))
       }
     }
     and every date, _ in rows {

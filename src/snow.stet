@@ -15,3 +15,9 @@ pub data Reading { date: Date, depth: Depth }
 pub fn has_begun_somewhere(date: Date, now: Moment) -> Bool {
   date.start_of_day() <= now + greatest_utc_offset
 }
+
+// The same rule for claims, worked out apart from the code. No time zone is further ahead.
+pub spec fn has_begun_at_utc_plus_14(date: Date, now: Moment) -> Bool {
+  microseconds_in_an_hour = 3_600_000_000
+  (24 * date.day_number() - 14) * microseconds_in_an_hour <= now.micros()
+}

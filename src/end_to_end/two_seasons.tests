@@ -1,6 +1,6 @@
 // Plays the same season twice on the real main, with different guesses, and compares every byte
-// that the outsiders are sent and that the server prints. secrecy.stet proves as much of the
-// contest's answers, and this covers the code between those and the socket.
+// that the outsiders are sent and that the server prints. proofs/secrecy.stet proves as much of
+// the contest's answers, and this covers the code between those and the socket.
 import sim
 import server/scenarios { checkpoint, power_loss, set_disk_fault, write_bytes }
 import ./helpers { connect, open_entries, restart, send, with_server }

@@ -1,7 +1,7 @@
 // The contest's state, with the commands that change it and the queries that read it. Commands are
 // logged and run again after a restart, so nothing here uses a port. What's promised about each of
 // them is in proofs/.
-part proofs/commands, proofs/previews, proofs/secrecy
+part proofs/commands, proofs/queries, proofs/previews, proofs/secrecy
 
 import bytes { Bytes }
 import time
@@ -132,95 +132,6 @@ fn Contest.announce(edit self, operator: Member, news: News) -> Answer {
 pub fn Contest.look_up(self, query: Query) -> Answer {
   claim never panics
 
-  // The count of low days that members see is the true one.
-  claim if query.topic is :status {
-    result is :status(status)
-      and status.earliest == @pillow.earliest
-      and status.latest == @pillow.readings.last()
-      and (status.progress is none) == @pillow.readings.is_empty()
-      and if status.progress is some(progress) { @pillow.is_true_progress(progress) }
-  }
-
-  // The middle guess is the true one, and is held back until the guesses are revealed.
-  claim if result is :status(status) {
-    if @pillow.meets_rule() {
-      @guesses.has_middle(status.middle_guess)
-    } else {
-      status.middle_guess is none
-    }
-  }
-
-  claim if query.topic is :results {
-    result is :results(shown)
-      and (shown is not none) == @pillow.meets_rule()
-      and if shown is some(results) { @has_results(results) }
-  }
-
-  // The status says that the entries are open just when a player's guess would be accepted.
-  claim if result is :status(status) {
-    every deadline: Moment {
-      (status.entries == :open(deadline))
-        == (@entry_period.deadline == deadline
-          and query.received_at < deadline
-          and not (@entry_period.has_ended or @pillow.meets_rule()))
-    }
-  }
-
-  // Nobody is told to wait for entries that will never open, or to give up on those that will.
-  claim if result is :status(status) {
-    (status.entries is :not_open)
-      == (@entry_period.deadline is none and not (@entry_period.has_ended or @pillow.meets_rule()))
-  }
-
-  claim if query.topic is :readings { result is :readings(shown) and shown == @pillow.readings }
-
-  // A watcher is given all the news that it hasn't seen, in order, and no more.
-  claim if query.topic is :news(some(seen)) and seen <= @news.size {
-    result is :news(unseen, total) and @news[..seen] + unseen == @news and total == @news.size
-  }
-
-  // A new watcher will be given just what comes after this.
-  claim if query.topic is :news(none) {
-    result is :news(unseen, total) and unseen.is_empty() and total == @news.size
-  }
-
-  // Only an operator may begin or end a sheet, and only until the peak is confirmed.
-  claim if query.topic is :may_load | :preview(_) {
-    if query.sender.role is :player {
-      result is :refused(:not_operator)
-    } else if @pillow.meets_rule() {
-      result is :refused(:finished)
-    } else {
-      (result is :may_load) == (query.topic is :may_load)
-    }
-  }
-
-  // A preview is of the rows that the sheet has, and can be applied just if it has changes.
-  claim if result is :previewed(revision, to_apply) {
-    query.topic is :preview(sheet)
-      and (to_apply is none) == revision.changes.is_empty()
-      and pillow.are_the_changes(revision.changes, @pillow.readings, revision.pillow.readings)
-      and if to_apply is some(preview) { sheet.has_just(preview.rows, query.received_at) }
-  }
-
-  // No sheet brings in an earlier winter: each day that it would leave is at most 180 days before
-  // the earliest day, or has a reading already. `applies_as_previewed` carries that to `apply`.
-  claim if result is :previewed(revision, _) and @pillow.earliest is some(day) {
-    every reading in revision.pillow.readings {
-      day.day_number() - reading.date.day_number() <= 180
-        or any known in @pillow.readings { known.date == reading.date }
-    }
-  }
-
-  // Only such a day makes a sheet too old, so a reading of any age can be mended or removed.
-  claim if result is :refused(:too_old) {
-    query.topic is :preview(sheet) and @pillow.earliest is some(day) and any date: time.Date {
-      sheet.gives_depth_for(date)
-        and day.day_number() - date.day_number() > 180
-        and every known in @pillow.readings { known.date != date }
-    }
-  }
-
   match query.topic {
     :own_guess => :own_guess(@guesses.held_by(query.sender.name))
     :status => :status(@status(query.received_at))
@@ -269,38 +180,8 @@ fn Contest.status(self, now: Moment) -> Status {
 }
 
 fn Contest.results(self) -> Results? {
-  claim (result is not none) == @pillow.meets_rule()
-  claim if result is some(results) { @has_results(results) }
-
-  // Nobody is ranked against a depth that the season went past.
-  claim if result is some(results) {
-    @pillow.readings.has(results.peak)
-      and every reading in @pillow.readings { reading.depth <= results.peak.depth }
-  }
-
-  // Nobody who guessed is left out, or sees the win go to a depth that's further from the peak.
-  claim if result is some(results) {
-    every name: Text {
-      if @guesses.held_by(name) is some(guess) {
-        any standing in results.standings { standing.name == name and standing.guess == guess }
-          and (results.standings[0].guess.depth.units - results.peak.depth.units).abs()
-            <= (guess.depth.units - results.peak.depth.units).abs()
-      }
-    }
-  }
-
   confirmed = try @pillow.confirmed()
   Results { peak: confirmed.peak, standings: @guesses.rank(confirmed, @acted_as_operator) }
-}
-
-// The peak is the first day that read the maximum, and the standings rank every guess against it.
-// Just the guesses of those who acted as operator are marked.
-spec fn Contest.has_results(self, results: Results) -> Bool {
-  pillow.is_first_high(@pillow.readings, results.peak)
-    and @guesses.is_ranked_by(results.standings, results.peak)
-    and every standing in results.standings {
-      standing.acted_as_operator == @acted_as_operator.has(standing.name)
-    }
 }
 
 fn check_role(role: Role, action: Action) fails Refusal {

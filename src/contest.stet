@@ -8,13 +8,13 @@ import time
 import server/state_machine
 import ./entry_period { EntryPeriod, Phase }
 import ./guesses { Estimate, Guess, Guesses, MiddleGuess, Standing }
-import ./pillow { Change, Overrun, Pillow, Preview, Progress, Revision }
+import ./pillow { Change, Pillow, Preview, Progress, Revision }
 import ./refusal { Refusal }
 import ./roster { Member, Role }
-import ./sheet { BadSheet, Sheet }
+import ./sheet { Sheet }
 import ./snow { Reading, has_begun_somewhere }
 
-pub shared port Engine = state_machine.Machine<Contest, Command, Query, Answer, Refusal, Answer>
+pub shared port Engine = state_machine.Machine<Contest, Command, Query, Answer, Refusal, Outcome>
 
 pub type Contest {
   pillow: Pillow,
@@ -54,12 +54,12 @@ pub type Answer =
   | news(unseen: List<News>, total: Size)
   | status(Status)
   | readings(List<Reading>)
-  | results(Results?)
+  | results(Results)
   | may_load
   | previewed(Revision, to_apply: Preview?)
-  | bad_sheet(BadSheet)
-  | overrun(Overrun)
-  | refused(Refusal)  // A query can't fail.
+
+// The engine doesn't let a query fail, so a query's refusal crosses it in one of these.
+pub type Outcome = answered(Answer) | refused(Refusal)
 
 // What the operator did, which every member may know.
 pub type News =
@@ -93,8 +93,7 @@ pub fn Contest.execute(edit self, command: Command) -> Answer fails Refusal {
   sender = command.sender
   now = command.received_at
   @entry_period.end_if_due(now)  // This is kept even if the command is refused.
-  check_role(sender.role, command.action)
-  if @pillow.confirmed() is not none { fail Refusal.finished }
+  @check_may_act(sender, role_for(command.action))
   match command.action {
     :submit_guess(guess) => {
       @entry_period.check_open(now)
@@ -129,9 +128,13 @@ fn Contest.announce(edit self, operator: Member, news: News) -> Answer {
   :announced(news)
 }
 
-pub fn Contest.look_up(self, query: Query) -> Answer {
+pub fn Contest.look_up(self, query: Query) -> Outcome {
   claim never panics
 
+  :answered(@answer(query) catch refusal { return :refused(refusal) })
+}
+
+fn Contest.answer(self, query: Query) -> Answer fails Refusal {
   match query.topic {
     :own_guess => :own_guess(@guesses.held_by(query.sender.name))
     :status => :status(@status(query.received_at))
@@ -139,32 +142,23 @@ pub fn Contest.look_up(self, query: Query) -> Answer {
     :results => :results(@results())
     :news(some(seen)) if seen < @news.size => :news(@news[seen..], @news.size)
     :news(_) => :news([], @news.size)  // A new watcher has no count yet, and starts from now.
-    :may_load =>
-      @refusal_of_sheets(query.sender.role).map(refusal => Answer.refused(refusal)) else :may_load
-    :preview(sheet) => @preview(query.sender.role, sheet, query.received_at)
-  }
-}
-
-fn Contest.refusal_of_sheets(self, role: Role) -> Refusal? {
-  if role is not :operator { return :not_operator }
-  if @pillow.confirmed() is not none { :finished } else { none }
-}
-
-fn Contest.preview(self, role: Role, sheet: Sheet, now: Moment) -> Answer {
-  if @refusal_of_sheets(role) is some(refusal) { return :refused(refusal) }
-  {
-    rows = sheet.rows(now)
-    if @pillow.would_add_old_day(rows) { return :refused(:too_old) }
-    revision = @pillow.plan(rows)
-    if revision.changes.is_empty() { return :previewed(revision, none) }
-    :previewed(revision, Preview { pillow: @pillow, rows })
-  } catch failure {
-    match failure {
-      Refusal(refusal) => :refused(refusal)
-      BadSheet(bad) => :bad_sheet(bad)
-      Overrun(overrun) => :overrun(overrun)
+    :may_load => {
+      @check_may_act(query.sender, :operator)
+      :may_load
+    }
+    :preview(sheet) => {
+      @check_may_act(query.sender, :operator)
+      @preview(sheet, query.received_at)
     }
   }
+}
+
+fn Contest.preview(self, sheet: Sheet, now: Moment) -> Answer fails Refusal {
+  rows = sheet.rows(now)
+  if @pillow.would_add_old_day(rows) { fail Refusal.too_old }
+  revision = @pillow.plan(rows)
+  if revision.changes.is_empty() { return :previewed(revision, none) }
+  :previewed(revision, Preview { pillow: @pillow, rows })
 }
 
 fn Contest.status(self, now: Moment) -> Status {
@@ -179,20 +173,23 @@ fn Contest.status(self, now: Moment) -> Status {
   }
 }
 
-fn Contest.results(self) -> Results? {
-  confirmed = try @pillow.confirmed()
+fn Contest.results(self) -> Results fails Refusal {
+  confirmed = @pillow.confirmed() else fail Refusal.unconfirmed
   Results { peak: confirmed.peak, standings: @guesses.rank(confirmed, @acted_as_operator) }
 }
 
-fn check_role(role: Role, action: Action) fails Refusal {
-  match action {
-    :submit_guess(_) => if role is not :player { fail Refusal.not_player }
-    :set_deadline(_)
-        | :add_reading(_)
-        | :retract_reading(_)
-        | :set_earliest(_)
-        | :apply_sheet(_) => {
-      if role is not :operator { fail Refusal.not_operator }
-    }
+// This alone decides who may guess or operate, and nobody may once the peak is confirmed.
+fn Contest.check_may_act(self, sender: Member, needed: Role) fails Refusal {
+  match needed {
+    :player => if sender.role is not :player { fail Refusal.not_player }
+    :operator => if sender.role is not :operator { fail Refusal.not_operator }
   }
+
+  if @pillow.confirmed() is not none { fail Refusal.finished }
+}
+
+table role_for(action: Action) -> Role {
+  :submit_guess(_)                     => :player
+  :set_deadline(_) or :set_earliest(_) => :operator
+  :add_reading(_) or :retract_reading(_) or :apply_sheet(_) => :operator
 }

@@ -9,7 +9,7 @@ import server/config
 import server/listener
 import server/state_machine
 import ./bell { Bell }
-import ./contest { Answer, Command, Contest, Engine, Query }
+import ./contest { Answer, Command, Contest, Engine, Outcome, Query }
 import ./guesses { Guess }
 import ./private_folder
 import ./refusal { Refusal }
@@ -71,7 +71,7 @@ fn main() {
 fn run_engine(
   folder: Path,
   execute: pure fn(edit Contest, Command) -> Answer fails Refusal uses nothing,
-  look_up: pure fn(Contest, Query) -> Answer uses nothing,
+  look_up: pure fn(Contest, Query) -> Outcome uses nothing,
   serve: concurrent fn() fails error.Error,
 ) {
   state_machine.run(Engine, folder, Contest.new, execute: execute, look_up: look_up, serve: serve)

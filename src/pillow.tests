@@ -165,8 +165,8 @@ test "new days after the one that confirms the peak are left out, even a new hig
 
 test "rows can't confirm the peak before a reading that's in, unless they remove it" {
   pillow = pillow_of([1000, 850, 850, 851, 850, 850, 850, 850, 2000])
-  expect pillow.plan(rows_of([(3, 850)])) fails Overrun { confirmed_on: date_of(7) }
-  expect pillow.plan(rows_of([(3, 850), (8, each(2000, 0))])) fails Overrun { .. }
+  expect pillow.plan(rows_of([(3, 850)])) fails Refusal.overrun(date_of(7))
+  expect pillow.plan(rows_of([(3, 850), (8, each(2000, 0))])) fails :overrun(_)
 
   revision = pillow.plan(rows_of([(3, 850), (8, none), (9, 2000)]))
   expect revision.pillow.confirmed()?.peak == reading_of(0, 1000)

@@ -35,7 +35,17 @@ pub fn welcome(member: Member) -> Text {
   "ok signed in as {member.name} ({member.role.name}), and `help` lists the commands\n"
 }
 
-pub fn to_refusal(refusal: Refusal) -> Text { "error {refusal.name}: {refusal.explanation}\n" }
+pub fn to_refusal(refusal: Refusal) -> Text {
+  claim never panics
+
+  details: List<Text> = match refusal {
+    :bad_sheet(bad_lines) => bad_lines.map(line => "line {line.number}: {line.fault.name}")
+    :overrun(confirmed_on) => ["the peak would be confirmed on {confirmed_on}"]
+    else => []
+  }
+
+  "{indent(details)}error {refusal.code}: {refusal.explanation}\n"
+}
 
 pub fn to_goodbye(explanation: Str) -> Text { "bye: {explanation}\n" }
 
@@ -51,18 +61,9 @@ pub fn to_answer(answer: Answer) -> Text {
     :readings(readings) => {
       listing(readings.map(describe), readings.size.with_noun("reading", "readings"))
     }
-    :results(some(results)) => describe_results(results)
-    :results(none) => to_refusal(:unconfirmed)
+    :results(results) => describe_results(results)
     :may_load => "ok send rows like 2027-01-06,410.5 and then: end\n"
     :previewed(revision, _) => describe_preview(revision)
-    :bad_sheet(bad) => {
-      lines = bad.first_lines.map(line => "line {line.number}: {line.fault.name}")
-      indent(lines) + to_refusal(:bad_sheet)
-    }
-    :overrun(overrun) => {
-      "  the peak would be confirmed on {overrun.confirmed_on}\n" + to_refusal(:overrun)
-    }
-    :refused(refusal) => to_refusal(refusal)
   }
 }
 

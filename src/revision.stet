@@ -9,9 +9,6 @@ pub data Change { date: Date, before: Depth?, after: Depth? }
 // The pillow as the rows would leave it, and the days on which it differs, in order of date.
 pub data Revision { pillow: Pillow, changes: List<Change>, rows_left_out: Size }
 
-// The rows would confirm the peak on a day that the readings have already gone past.
-pub data Overrun { confirmed_on: Date }
-
 // Rows that were previewed, and the pillow as it was then.
 pub data Preview { pillow: Pillow, rows: Rows }
 
@@ -95,12 +92,12 @@ pub fn Pillow.revise(edit self, preview: Preview) -> List<Change> fails Refusal 
 
   if @confirmed() is not none { fail Refusal.finished }
   if self != preview.pillow { fail Refusal.stale }
-  revision = @plan(preview.rows) catch Overrun(_) { fail Refusal.overrun }
+  revision = @plan(preview.rows)
   @readings = revision.pillow.readings
   revision.changes
 }
 
-pub fn Pillow.plan(self, rows: Rows) -> Revision fails Refusal | Overrun {
+pub fn Pillow.plan(self, rows: Rows) -> Revision fails Refusal {
   claim never panics
   claim if succeeds {
     result.pillow.earliest == @earliest
@@ -116,12 +113,16 @@ pub fn Pillow.plan(self, rows: Rows) -> Revision fails Refusal | Overrun {
     result.rows_left_out == wanted.size - result.pillow.readings.size
   }
 
-  claim if fails Refusal(refusal) { refusal is :season_full and wanted.size > 10_000 }
-  claim if fails Overrun(overrun) {
+  claim if fails Refusal(refusal) and refusal is not :overrun(_) {
+    refusal is :season_full and wanted.size > 10_000
+  }
+
+  // An overrun would confirm the peak on a day that the readings have already gone past.
+  claim if fails Refusal(refusal) and refusal is :overrun(confirmed_on) {
     any count in 1..wanted.size {
       rule_holds(wanted[..count], @earliest)
         and every fewer in 0..count { not rule_holds(wanted[..fewer], @earliest) }
-        and wanted[count - 1].date == overrun.confirmed_on
+        and wanted[count - 1].date == confirmed_on
         and any later in wanted[count..] { depth_of(@readings, later.date) is not none }
     }
   }
@@ -131,7 +132,7 @@ pub fn Pillow.plan(self, rows: Rows) -> Revision fails Refusal | Overrun {
   later = record.split_off(count_until_confirmed(record, @earliest))
   overrun_days = later.count(reading => depth_on(@readings, reading.date) is not none)
   if record.size + overrun_days > max_readings { fail Refusal.season_full }
-  if overrun_days > 0 { fail Overrun { confirmed_on: record[record.size - 1].date } }
+  if overrun_days > 0 { fail Refusal.overrun(record[record.size - 1].date) }
   prove every reading in later { depth_of(@readings, reading.date) is none }
   prove every date: Date {
     depth_of(record, date) == depth_of(whole, date)

@@ -1,17 +1,13 @@
 // The lines of a station's file, as the operator pastes them between `load` and `end`.
 import time { Date }
 import ./pillow { Rows }
-import ./refusal { Refusal }
+import ./refusal { BadLine, Fault, Refusal }
 import ./snow { Depth, has_begun_somewhere }
 
 const max_lines = 20_000
 const max_bad_lines_listed = 10
 
-pub type Fault = bad_row | bad_date | bad_depth | future | repeated
 pub type Line = skipped | row(Date, Depth?) | bad(Fault)
-
-pub data BadLine { number: Int, fault: Fault }
-pub data BadSheet { first_lines: List<BadLine> }
 
 pub type Sheet { lines: List<Line> = [], is_too_long: Bool = false }
 
@@ -44,9 +40,9 @@ pub spec fn Sheet.gives_depth_for(self, date: Date) -> Bool {
   any line in @lines { line is :row(day, some(_)) and day == date }
 }
 
-pub fn Sheet.rows(self, now: Moment) -> Rows fails Refusal | BadSheet {
+pub fn Sheet.rows(self, now: Moment) -> Rows fails Refusal {
   claim if succeeds { @has_just(result, now) }
-  claim if fails Refusal(refusal) { refusal is :season_full }
+  claim if fails Refusal(refusal) { refusal is :season_full | :bad_sheet(_) }
 
   if @is_too_long { fail Refusal.season_full }
   var rows = Rows(), bad_lines = List<BadLine>()
@@ -61,7 +57,7 @@ pub fn Sheet.rows(self, now: Moment) -> Rows fails Refusal | BadSheet {
     }
   }
 
-  if not bad_lines.is_empty() { fail BadSheet { first_lines: bad_lines } }
+  if not bad_lines.is_empty() { fail Refusal.bad_sheet(bad_lines) }
   rows
 }
 

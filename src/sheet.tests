@@ -9,8 +9,8 @@ fn rows_in(lines: [Text]) -> Rows {
 }
 
 fn faults_in(lines: [Text]) -> List<Text> {
-  _ = rows_in(lines) catch BadSheet(bad) {
-    return bad.first_lines.map(line => "{line.number} {line.fault.name}")
+  _ = rows_in(lines) catch :bad_sheet(bad_lines) {
+    return bad_lines.map(line => "{line.number} {line.fault.name}")
   }
 
   []

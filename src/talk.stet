@@ -106,7 +106,7 @@ fn Session.respond(edit self, socket: net.Conn, request: Request) -> Text {
     :load => {
       @preview = none
       answer = ask(@member(socket), :may_load)
-      if answer is :may_load { @sheet = Sheet.new() }
+      @sheet = Sheet.new()
       replies.to_answer(answer)
     }
     :end => {
@@ -155,7 +155,11 @@ fn change(sender: Member, action: Action) -> Answer fails Refusal {
 
 fn ask(sender: Member, topic: Topic) -> Answer fails Refusal {
   query = Query { sender, topic, received_at: Clock.now() }
-  state_machine.look_up(Engine, query) catch failure { fail report(failure) }
+  outcome = state_machine.look_up(Engine, query) catch failure { fail report(failure) }
+  match take outcome {
+    :answered(answer) => answer
+    :refused(refusal) => fail refusal
+  }
 }
 
 // Logs a failure of the disk or of memory, and returns what to tell the client.

@@ -12,7 +12,7 @@ pub fn applies_as_previewed(
 ) -> ProofOnly<Bool> fails nothing {
   claim result
 
-  :previewed(shown, some(preview)) = earlier.look_up(query) else return proof_only(true)
+  :answered(:previewed(shown, some(preview))) = earlier.look_up(query) else return proof_only(true)
   may_apply = sender.role is :operator and later.pillow == earlier.pillow
   answer = later.execute(Command { sender, action: :apply_sheet(preview), received_at }) catch _ {
     return proof_only(not may_apply)
@@ -30,7 +30,7 @@ pub fn applies_as_previewed(
 pub fn stands_as_if_added(contest: Contest, query: Query) -> ProofOnly<Bool> fails nothing {
   claim result
 
-  :previewed(shown, _) = contest.look_up(query) else return proof_only(true)
+  :answered(:previewed(shown, _)) = contest.look_up(query) else return proof_only(true)
   var by_hand = Pillow.new()
   if contest.pillow.earliest is some(day) {
     by_hand.set_earliest(day) catch _ { return proof_only(false) }

@@ -25,7 +25,8 @@ pub proof fn queries_give_no_hints(a: Contest, b: Contest, query: Query) {
   require not a.pillow.meets_rule()
 
   claim if query.topic is :own_guess {
-    a.look_up(query) is :own_guess(guess) and guess == a.guesses.held_by(query.sender.name)
+    a.look_up(query) is :answered(:own_guess(guess))
+      and guess == a.guesses.held_by(query.sender.name)
   } else if same_but_for_guesses(a, b) {
     identical(a.look_up(query), b.look_up(query))
   }
@@ -78,8 +79,6 @@ pub fn commands_give_no_hints(
   are_accepted_guesses = is_guess and in_a is :answered(_) and in_b is :answered(_)
   proof_only(same_but_for_guesses(a, b) and (are_accepted_guesses or identical(in_a, in_b)))
 }
-
-type Outcome = answered(Answer) | refused(Refusal)
 
 fn outcome(edit contest: Contest, command: Command) -> Outcome {
   :answered(contest.execute(command) catch refusal { return :refused(refusal) })

@@ -18,13 +18,14 @@ pub type Request =
   | apply
   | change(Action)
   | ask(Topic)
+  | unknown  // a line that isn't a command
 
 pub fn parse(line: [u8]) -> Request fails Refusal {
   claim never panics
 
-  text = line.utf8() else fail Refusal.unknown
+  text = line.utf8() else return :unknown
   words = text.words().list()
-  verb = words.first() else fail Refusal.unknown
+  verb = words.first() else return :unknown
   match (verb.lower_ascii()[..], words[1..]) {
     ("login", [token]) => :login(token)
     ("watch", []) => :watch
@@ -47,7 +48,7 @@ pub fn parse(line: [u8]) -> Request fails Refusal {
     ("load", []) => :load
     ("end", []) => :end
     ("apply", []) => :apply
-    else => fail Refusal.unknown
+    else => :unknown
   }
 }
 

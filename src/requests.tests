@@ -1,7 +1,7 @@
 expect parse("  READINGS ") is :ask(:readings)
-expect parse("readings now") fails :unknown
-expect parse("add 812.3") fails :unknown
-expect parse([0xff]) fails :unknown
+expect parse("readings now") is :unknown
+expect parse("add 812.3") is :unknown
+expect parse([0xff]) is :unknown
 
 test "a depth is read in whole tenths, and never rounded" {
   expect parse_depth("812.3").units == 8123

@@ -97,19 +97,23 @@ pub data Standing {
   acted_as_operator: Bool,
 }
 
-// Unseals every guess, and lists them from best to worst. Those of `operators` are marked.
-pub fn Guesses.rank(self, confirmed: Confirmed, operators: Set<Text>) -> List<Standing> {
+// Unseals every guess, and lists them from best to worst. A guess is marked if its owner has acted
+// as operator, whatever their role is now.
+pub fn Guesses.rank(self, confirmed: Confirmed, acted_as_operator: Set<Text>) -> List<Standing> {
   claim @is_ranked_by(result, confirmed.peak)
-  claim every standing in result { standing.acted_as_operator == operators.has(standing.name) }
+  claim every standing in result {
+    standing.acted_as_operator == acted_as_operator.has(standing.name)
+  }
 
-  var standings = @by_name.map((name, entry) => score(name, entry, confirmed.peak, operators))
+  var standings =
+    @by_name.map((name, entry) => score(name, entry, confirmed.peak, acted_as_operator))
   standings.sort_by(
     standing => (standing.depth_error.units, standing.days_off, standing.submission)
   )
   standings
 }
 
-fn score(name: Str, entry: Entry, peak: Reading, operators: Set<Text>) -> Standing {
+fn score(name: Str, entry: Entry, peak: Reading, acted_as_operator: Set<Text>) -> Standing {
   guess = entry.guess.open()
   Standing {
     name,
@@ -117,7 +121,7 @@ fn score(name: Str, entry: Entry, peak: Reading, operators: Set<Text>) -> Standi
     submission: entry.submission,
     depth_error: (guess.depth - peak.depth).abs(),
     days_off: time.days_between(peak.date, guess.date).abs(),
-    acted_as_operator: operators.has(name),
+    acted_as_operator: acted_as_operator.has(name),
   }
 }
 

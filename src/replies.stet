@@ -59,7 +59,7 @@ pub fn to_answer(answer: Answer) -> Text {
     :news(unseen, _) => unseen.map(to_news).join("")
     :status(status) => describe_status(status)
     :readings(readings) => {
-      listing(readings.map(describe), readings.size.with_noun("reading", "readings"))
+      listing(readings.map(describe_reading), readings.size.with_noun("reading", "readings"))
     }
     :results(results) => describe_results(results)
     :may_load => "ok send rows like 2027-01-06,410.5 and then: end\n"
@@ -73,13 +73,13 @@ fn to_news(news: News) -> Text {
   changes.map(change => "news {describe_change(change)}\n").join("") + last_line
 }
 
-fn describe(reading: Reading) -> Text { "{reading.depth} mm on {reading.date}" }
+fn describe_reading(reading: Reading) -> Text { "{reading.depth} mm on {reading.date}" }
 
 fn describe_news(news: News) -> Text {
   match news {
     :deadline_set(deadline) => describe_entries(:open(deadline))
-    :added(reading, progress) => "added {describe(reading)}; {describe_progress(progress)}"
-    :retracted(reading) => "retracted {describe(reading)}"
+    :added(reading, progress) => "added {describe_reading(reading)}; {describe_progress(progress)}"
+    :retracted(reading) => "retracted {describe_reading(reading)}"
     :earliest_set(day) => describe_earliest(day)
     :revised(changes, progress) => "revised {count_days(changes)}; {summarize(progress)}"
   }
@@ -88,7 +88,7 @@ fn describe_news(news: News) -> Text {
 fn describe_earliest(day: time.Date) -> Text { "low days count from {day}" }
 
 fn describe_progress(progress: Progress) -> Text {
-  high = describe(progress.high)
+  high = describe_reading(progress.high)
   if progress.low_days >= days_to_confirm { return "the peak is confirmed at {high}" }
   "the high is {high}, with {progress.low_days} of {days_to_confirm} low days"
 }
@@ -104,7 +104,10 @@ fn describe_entries(phase: Phase) -> Text {
 fn describe_status(status: Status) -> Text {
   var lines: List<Text> = [describe_entries(status.entries)]
   if status.earliest is some(day) { lines.push(describe_earliest(day)) }
-  if status.latest is some(latest) { lines.push("the latest reading is {describe(latest)}") }
+  if status.latest is some(latest) {
+    lines.push("the latest reading is {describe_reading(latest)}")
+  }
+
   if status.middle_guess is some(middle) { lines.push(describe_middle_guess(middle)) }
   listing(lines, summarize(status.progress))
 }
@@ -141,7 +144,7 @@ fn describe_results(results: Results) -> Text {
   standings = results.standings
   lines = List.filled_by(standings.size, i => "{i + 1}. {describe_standing(standings[i])}")
   count = count_guesses(standings.size)
-  listing(lines, "{count}, ranked against the peak of {describe(results.peak)}")
+  listing(lines, "{count}, ranked against the peak of {describe_reading(results.peak)}")
 }
 
 fn describe_standing(standing: Standing) -> Text {

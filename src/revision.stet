@@ -12,13 +12,14 @@ pub data Revision { pillow: Pillow, changes: List<Change>, rows_left_out: Size }
 // Rows that were previewed, and the pillow as it was then.
 pub data Preview { pillow: Pillow, rows: Rows }
 
-spec fn depth_of(readings: [Reading], date: Date) -> Depth? {
+// What a day reads, for claims. The code uses `search_for_depth`.
+spec fn recorded_depth(readings: [Reading], date: Date) -> Depth? {
   readings.first_where(reading => reading.date == date)?.depth
 }
 
 // What a day is to read, which is its row if it has one, and otherwise what it reads now.
 spec fn depth_wanted(readings: [Reading], rows: Rows, date: Date) -> Depth? {
-  if rows.has(date) { rows[date] } else { depth_of(readings, date) }
+  if rows.has(date) { rows[date] } else { recorded_depth(readings, date) }
 }
 
 spec fn is_in_order(readings: [Reading]) -> Bool {
@@ -39,9 +40,9 @@ pub spec fn Pillow.follows_rows(self, before: [Reading], rows: Rows) -> Bool {
   every date: Date {
     wanted = depth_wanted(before, rows, date)
     if @meets_rule() and date > @readings[@readings.size - 1].date {
-      wanted is none or depth_of(before, date) is none
+      wanted is none or recorded_depth(before, date) is none
     } else {
-      depth_of(@readings, date) == wanted
+      recorded_depth(@readings, date) == wanted
     }
   }
 }
@@ -49,12 +50,12 @@ pub spec fn Pillow.follows_rows(self, before: [Reading], rows: Rows) -> Bool {
 // The changes are true, and list each day that differs once, in order of date.
 pub spec fn are_the_changes(changes: [Change], before: [Reading], after: [Reading]) -> Bool {
   every change in changes {
-    change.before == depth_of(before, change.date)
-      and change.after == depth_of(after, change.date)
+    change.before == recorded_depth(before, change.date)
+      and change.after == recorded_depth(after, change.date)
       and change.before != change.after
   }
     and every date: Date {
-      depth_of(before, date) == depth_of(after, date)
+      recorded_depth(before, date) == recorded_depth(after, date)
         or any change in changes { change.date == date }
     }
     and every i in 1..changes.size { changes[i - 1].date < changes[i].date }
@@ -74,7 +75,7 @@ pub fn Pillow.would_add_old_day(self, rows: Rows) -> Bool {
   rows.any(
     (date, depth) => depth is not none
       and time.days_between(date, earliest) > max_days_before_earliest
-      and depth_on(@readings, date) is none
+      and search_for_depth(@readings, date) is none
   )
 }
 
@@ -123,33 +124,34 @@ pub fn Pillow.plan(self, rows: Rows) -> Revision fails Refusal {
       rule_holds(wanted[..count], @earliest)
         and every fewer in 0..count { not rule_holds(wanted[..fewer], @earliest) }
         and wanted[count - 1].date == confirmed_on
-        and any later in wanted[count..] { depth_of(@readings, later.date) is not none }
+        and any later in wanted[count..] { recorded_depth(@readings, later.date) is not none }
     }
   }
 
-  var record = overlay(@readings, rows)
-  spec whole = record
-  later = record.split_off(count_until_confirmed(record, @earliest))
-  overrun_days = later.count(reading => depth_on(@readings, reading.date) is not none)
-  if record.size + overrun_days > max_readings { fail Refusal.season_full }
-  if overrun_days > 0 { fail Refusal.overrun(record[record.size - 1].date) }
-  prove every reading in later { depth_of(@readings, reading.date) is none }
+  var kept = overlay(@readings, rows)
+  left_out = kept.split_off(count_until_confirmed(kept, @earliest))
+  overrun_days = left_out.count(reading => search_for_depth(@readings, reading.date) is not none)
+  if kept.size + overrun_days > max_readings { fail Refusal.season_full }
+  if overrun_days > 0 { fail Refusal.overrun(kept[kept.size - 1].date) }
+  prove every reading in left_out { recorded_depth(@readings, reading.date) is none }
   prove every date: Date {
-    depth_of(record, date) == depth_of(whole, date)
-      or (depth_of(record, date) is none and any reading in later { reading.date == date })
+    recorded_depth(kept, date) == recorded_depth(wanted, date)
+      or (recorded_depth(kept, date) is none and any reading in left_out { reading.date == date })
   }
 
   Revision {
-    changes: changes_on(rows.keys(), @readings, record),
-    pillow: Pillow { ..self, readings: record },
-    rows_left_out: later.size,
+    changes: changes_on(rows.keys(), @readings, kept),
+    pillow: Pillow { ..self, readings: kept },
+    rows_left_out: left_out.size,
   }
 }
 
 fn overlay(readings: [Reading], rows: Rows) -> List<Reading> {
   proved require is_in_order(readings)
   claim is_in_order(result)
-  claim every date: Date { depth_of(result, date) == depth_wanted(readings, rows, date) }
+  claim every date: Date {
+    recorded_depth(result, date) == depth_wanted(readings, rows, date)
+  }
 
   var record = readings.filter(reading => not rows.has(reading.date))
   for date, cell in rows {
@@ -203,7 +205,7 @@ fn changes_on(days: [Date], readings: [Reading], revised: [Reading]) -> List<Cha
   }
 
   proved require every date: Date {
-    days.has(date) or depth_of(readings, date) == depth_of(revised, date)
+    days.has(date) or recorded_depth(readings, date) == recorded_depth(revised, date)
   }
 
   claim are_the_changes(result, readings, revised)
@@ -213,21 +215,27 @@ fn changes_on(days: [Date], readings: [Reading], revised: [Reading]) -> List<Cha
   prove every date: Date { in_order.has(date) == days.has(date) }
   for at, date in in_order {
     invariant every day in in_order[..at] {
-      depth_of(readings, day) == depth_of(revised, day)
+      recorded_depth(readings, day) == recorded_depth(revised, day)
         or any change in changes { change.date == day }
     }
 
     invariant every change in changes { at > 0 and change.date <= in_order[at - 1] }
 
-    change = Change { date, before: depth_on(readings, date), after: depth_on(revised, date) }
+    change = Change {
+      date,
+      before: search_for_depth(readings, date),
+      after: search_for_depth(revised, date),
+    }
+
     if change.before != change.after { changes.push(change) }
   }
 
   changes
 }
 
-fn depth_on(readings: [Reading], date: Date) -> Depth? {
-  claim if is_in_order(readings) { result == depth_of(readings, date) }
+// This is a binary search, so the readings have to be in order.
+fn search_for_depth(readings: [Reading], date: Date) -> Depth? {
+  claim if is_in_order(readings) { result == recorded_depth(readings, date) }
 
   found = try readings.get(readings.partition_point(reading => reading.date < date))
   if found.date == date { found.depth } else { none }

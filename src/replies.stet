@@ -38,13 +38,14 @@ pub fn welcome(member: Member) -> Text {
 pub fn to_refusal(refusal: Refusal) -> Text {
   claim never panics
 
-  details: List<Text> = match refusal {
-    :bad_sheet(bad_lines) => bad_lines.map(line => "line {line.number}: {line.fault.name}")
-    :overrun(confirmed_on) => ["the peak would be confirmed on {confirmed_on}"]
-    else => []
+  last_line = "error {refusal.code}: {refusal.explanation}\n"
+  match refusal {
+    :bad_sheet(bad_lines) => {
+      indent(bad_lines.map(line => "line {line.number}: {line.fault.name}")) + last_line
+    }
+    :overrun(confirmed_on) => "  the peak would be confirmed on {confirmed_on}\n" + last_line
+    else => last_line
   }
-
-  "{indent(details)}error {refusal.code}: {refusal.explanation}\n"
 }
 
 pub fn to_goodbye(explanation: Str) -> Text { "bye: {explanation}\n" }

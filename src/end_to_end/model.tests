@@ -1,5 +1,6 @@
-// Plays generated seasons on the real main and on a plain model, which is written from the spec and
-// NOTES.md. This covers what the proofs leave out: parsing, wording, news and restarts.
+// Plays generated seasons on the real main and on a plain model, which is written from the spec,
+// README.md and NOTES.md. This covers what the proofs leave out: parsing, wording, news and
+// restarts.
 import time
 import server/scenarios { kill, move_clock, power_loss }
 import ./helpers { appoint, preview, receive, restart, send, with_server }

@@ -1,6 +1,6 @@
 // The contest's state, with the commands that change it and the queries that read it. Commands are
 // logged and run again after a restart, so nothing here uses a port. What's promised about each of
-// them is in proofs/.
+// them is in src/proofs/.
 part proofs/commands, proofs/queries, proofs/previews, proofs/secrecy
 
 import bytes { Bytes }
@@ -189,7 +189,10 @@ fn Contest.check_may_act(self, sender: Member, needed: Role) fails Refusal {
 }
 
 table role_for(action: Action) -> Role {
-  :submit_guess(_)                     => :player
-  :set_deadline(_) or :set_earliest(_) => :operator
-  :add_reading(_) or :retract_reading(_) or :apply_sheet(_) => :operator
+  :submit_guess(_)    => :player
+  :set_deadline(_)    => :operator
+  :add_reading(_)     => :operator
+  :retract_reading(_) => :operator
+  :set_earliest(_)    => :operator
+  :apply_sheet(_)     => :operator
 }

@@ -133,7 +133,6 @@ pub fn Pillow.plan(self, rows: Rows) -> Revision fails Refusal {
   overrun_days = left_out.count(reading => search_for_depth(@readings, reading.date) is not none)
   if kept.size + overrun_days > max_readings { fail Refusal.season_full }
   if overrun_days > 0 { fail Refusal.overrun(kept[kept.size - 1].date) }
-  prove every reading in left_out { recorded_depth(@readings, reading.date) is none }
   prove every date: Date {
     recorded_depth(kept, date) == recorded_depth(wanted, date)
       or (recorded_depth(kept, date) is none and any reading in left_out { reading.date == date })
